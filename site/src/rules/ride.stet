@@ -22,6 +22,14 @@ pub data Leg {
 pub type Ride { pub readonly route: Route, pub readonly legs: List<Leg>, air: List<Whiff> }
   claim 1 <= @legs.size <= leg_count + 1
 
+  // Bags only move by swaps.
+  claim every n in 1..@legs.size {
+    leg = @legs[n]
+    swaps.is_pairing(leg.partners) and every seat in seats {
+      leg.deal.bags[seat] == @legs[n - 1].deal.bags[leg.partners[seat]]
+    }
+  }
+
   // Each whiff in the air came from a seat that held the durian at the time. The durian leaks
   // before the bags change hands, which is why the smell is always a swap behind.
   claim @air.size == @legs.size

@@ -1,0 +1,90 @@
+// What one passenger can tell about a ride. The rivals choose from this, and the page draws it.
+import arrays
+import ./bags { Bag }
+import ./ride { Leg, Ride }
+import ./seats { Seat, seat_count, seats }
+import ./smell { Levels }
+import ./swaps { Move, Partners }
+
+// For each seat, its bag if the passenger is sure of it.
+pub type Known = [Bag?; seat_count]
+
+// One leg, without what was hidden from the passenger.
+pub data Sighting {
+  is_dark: Bool,
+  moves: [Move?; seat_count],
+  partners: Partners,
+  smell: Levels,
+  suspicion: Levels,
+  searched: Seat?,
+  known: Known,
+}
+
+// There's a sighting for each leg so far, starting with boarding.
+pub fn seen_from(ride: Ride, viewer: Seat) -> List<Sighting> {
+  claim result.size == ride.legs.size
+
+  // A passenger always knows their own bag, and is never wrong about another.
+  claim every n in 0..result.size { result[n].known[viewer] is not none }
+  claim every n in 0..result.size { is_true_of(result[n].known, ride.legs[n]) }
+
+  var sightings = List<Sighting>()
+  var known: Known = [none; seat_count]
+  for number, leg in ride.legs {
+    invariant sightings.size == number
+    invariant if number == 0 {
+      known == [none; seat_count]
+    } else {
+      is_true_of(known, ride.legs[number - 1])
+    }
+
+    invariant every n in 0..number { is_true_of(sightings[n].known, ride.legs[n]) }
+
+    is_dark = ride.route.is_dark(number)
+    known = remember(known, leg, viewer, is_dark)
+    sightings.push(Sighting {
+      is_dark,
+      moves: arrays.map(seats, seat => seen_move(leg, seat, viewer, is_dark)),
+      partners: arrays.map(seats, seat => seen_partner(leg, seat, viewer, is_dark)),
+      smell: leg.smell,
+      suspicion: leg.suspicion,
+      searched: leg.searched,
+      known,
+    })
+  }
+
+  sightings
+}
+
+spec fn is_true_of(known: Known, leg: Leg) -> Bool {
+  every seat in 0..seat_count {
+    known[seat] is none or known[seat] == some(leg.deal.bags[seat])
+  }
+}
+
+// A passenger follows the bags that they know through each swap. In the dark they lose track of all
+// but the one that they handed over. Everyone sees a bag that the conductor opens.
+fn remember(before: Known, leg: Leg, viewer: Seat, is_dark: Bool) -> Known {
+  arrays.map(seats, seat => {
+    if seat == viewer or leg.searched == some(seat) { return some(leg.deal.bags[seat]) }
+    if is_dark and leg.partners[seat] != viewer { none } else { before[leg.partners[seat]] }
+  })
+}
+
+// In the dark, a passenger can still hear a window open, feel a hand on their own bag, and feel
+// that the bag they reached for is held tight.
+fn seen_move(leg: Leg, seat: Seat, viewer: Seat, is_dark: Bool) -> Move? {
+  move = leg.moves[seat]
+  is_noticed = match move {
+    :window => true
+    :swap(target) => target == viewer
+    :stay => leg.moves[viewer] == :swap(seat)
+  }
+
+  if not is_dark or seat == viewer or is_noticed { move } else { none }
+}
+
+fn seen_partner(leg: Leg, seat: Seat, viewer: Seat, is_dark: Bool) -> Seat {
+  partner = leg.partners[seat]
+  if not is_dark or seat == viewer or partner == viewer { partner } else { seat }
+}

@@ -1,0 +1,42 @@
+import ./ride { boarded }
+
+fn latest(ride: Ride, viewer: Seat) -> Sighting {
+  seen_from(ride, viewer).last() else panic("boarding is always seen")
+}
+
+test "at first a passenger knows only their own bag" {
+  expect latest(boarded([]), 1).known == [none, some(Bag.bananas), none, none, none]
+}
+
+test "a bag that was handed over is followed through swaps in the light" {
+  var ride = boarded([])
+  ride.advance([:swap(1), :window, :stay, :stay, :stay], :forward)
+  ride.advance([:stay, :swap(4), :stay, :stay, :window], :forward)
+  expect latest(ride, 0).known == [some(Bag.bananas), none, none, none, some(Bag.leeks)]
+}
+
+test "a tunnel hides other people's swaps, and makes a passenger lose track" {
+  var ride = boarded([2])
+  ride.advance([:swap(1), :window, :stay, :stay, :stay], :forward)
+  ride.advance([:stay, :swap(4), :swap(0), :stay, :window], :forward)
+  seen = latest(ride, 0)
+  expect seen.partners == swaps.no_swaps
+  expect seen.moves == [some(Move.stay), none, some(Move.swap(0)), none, some(Move.window)]
+  expect seen.known == [some(Bag.bananas), none, none, none, none]
+}
+
+test "a passenger knows of their own swap in a tunnel" {
+  var ride = boarded([1])
+  ride.advance([:swap(1), :window, :swap(3), :window, :stay], :forward)
+  expect latest(ride, 3).partners == [0, 1, 3, 2, 4]
+  expect latest(ride, 3).known == [none, none, some(Bag.buns), some(Bag.durian), none]
+}
+
+test "everyone sees the bag that the conductor opens" {
+  var ride = boarded([])
+  for _ in 0..3 {
+    ride.advance([:stay, :stay, :window, :stay, :stay], :backward)
+  }
+
+  expect latest(ride, 0).known == [some(Bag.leeks), none, none, some(Bag.buns), none]
+}
