@@ -63,11 +63,11 @@ fn Outlook.urge(self, move: Move) -> F64 {
 fn Outlook.urge_with_durian(self, move: Move) -> F64 {
   suspicion = @now.suspicion
   is_hot = suspicion[@seat] * 2 >= suspicion[conductor.likeliest(suspicion)]
-  is_in_danger = is_hot and @is_check
+  is_in_danger = @is_check and suspicion[@seat] * 4 >= suspicion[conductor.likeliest(suspicion)]
   match move {
-    :stay => if is_in_danger { 0.8 } else if is_hot { 2.5 } else { 7.0 }
-    :window => if is_hot { 4.0 } else { 1.0 }
-    :swap(_) => if is_in_danger and not @is_dark { 0.5 } else { 0.05 }
+    :stay => if is_in_danger { 0.4 } else if is_hot { 1.5 } else { 7.0 }
+    :window => if is_hot or is_in_danger { 4.0 } else { 1.0 }
+    :swap(_) => if is_in_danger and not @is_dark { 0.3 } else { 0.05 }
   }
 }
 
@@ -77,11 +77,11 @@ fn Outlook.urge_without_durian(self, move: Move, bag: Bag) -> F64 {
   is_exposed = @is_check and not @is_dark
   match move {
     :stay => 0.3 * F64(bag.worth) * if is_exposed { 2.0 } else { 1.0 }
-    :window => 0.3 + F64(@now.smell[@seat]) / 50.0
+    :window => 0.3 + F64(@now.smell[@seat]) / 100.0
     :swap(other) => {
-      greed = (if is_exposed { 1.2 } else { 3.5 }) * if @is_last { 2.0 } else { 1.0 }
+      greed = (if is_exposed { 0.3 } else { 2.0 }) * if @is_last { 2.0 } else { 1.0 }
       worth = if @now.known[other] is some(known) { min(known.worth, 5) } else { 3 }
-      greed * @hunch[other] + 0.2 * F64(max(worth - bag.worth, 0))
+      greed * @hunch[other] + 0.12 * F64(max(worth - bag.worth, 0))
     }
   }
 }

@@ -1,0 +1,114 @@
+// A game is a day of five rides. Everything in it follows from its seed and the player's moves.
+import arrays
+import random
+import ./bags { Deal }
+import ./hauls { Haul }
+import ./passengers { Passenger }
+import ./ride { Ride }
+import ./rivals
+import ./route { Route, leg_count }
+import ./seats { Seat, seat_count, seats }
+import ./sightings { Sighting }
+import ./smell { Gust }
+import ./swaps { Move }
+
+pub const ride_count = 5
+
+pub type RideNumber = Int where 1 <= it <= ride_count
+
+// `earlier` is each passenger's haul from before this ride.
+pub type Day {
+  pub readonly seed: Int,
+  pub readonly ride_number: RideNumber,
+  pub readonly ride: Ride,
+  earlier: [Haul; seat_count],
+}
+
+pub data Standing { key passenger: Passenger, place: Int, haul: Haul }
+
+pub fn Day.new(seed: Int) -> Day {
+  Day { seed, ride_number: 1, ride: board(seed, 1), earlier: [Haul {}; seat_count] }
+}
+
+// Each leg has its own dice, so a seed gives the same deals and gusts however the day is played.
+fn dice(seed: Int, ride_number: RideNumber, leg: Int) -> random.Rng {
+  random.stream(seed, ride_number * (leg_count + 1) + leg)
+}
+
+fn board(seed: Int, ride_number: RideNumber) -> Ride {
+  var rng = dice(seed, ride_number, 0)
+  route = Route.drawn(edit rng)
+  deal = Deal.shuffled(edit rng)
+  Ride(route, deal, draw_gust(edit rng))
+}
+
+fn draw_gust(edit rng: random.Rng) -> Gust {
+  if rng.chance(0.5) { :forward } else { :backward }
+}
+
+// The player starts in the middle. Everyone moves back a seat for each ride, and so tries them all.
+pub fn Day.seat_of(self, passenger: Passenger) -> Seat {
+  (Int(passenger) + @ride_number + 1) % seat_count
+}
+
+pub fn Day.passenger_in(self, seat: Seat) -> Passenger {
+  claim @seat_of(result) == seat
+
+  Passenger.all[(seat - @ride_number - 1).floor_mod(seat_count)]
+}
+
+pub fn Day.seen_by(self, passenger: Passenger) -> List<Sighting> {
+  sightings.seen_from(@ride, @seat_of(passenger))
+}
+
+pub fn Day.is_riding(self) -> Bool { @ride.fate() == :aboard }
+
+pub fn Day.is_over(self) -> Bool { @ride_number == ride_count and not @is_riding() }
+
+// Plays one leg. The rivals choose without knowing the player's move.
+pub fn Day.play(edit self, move: Move) {
+  if not @is_riding() { return }
+  var rng = dice(@seed, @ride_number, @ride.legs.size)
+  gust = draw_gust(edit rng)
+
+  var moves: swaps.Moves = [move; seat_count]
+  for seat in seats {
+    rival = @passenger_in(seat)
+    if rival == :you { continue }
+    moves[seat] = rivals.choose(rival, seat, @seen_by(rival), @ride.route, edit rng)
+  }
+
+  @ride.advance(moves, gust)
+}
+
+// Does nothing in the middle of a ride, or after the last one.
+pub fn Day.board_next(edit self) {
+  claim if old @is_riding() or old @is_over() { identical(self, old self) }
+
+  // A ride's winnings are counted once, however often this is called.
+  claim every passenger: Passenger { @haul_of(passenger) == old @haul_of(passenger) }
+
+  if @is_riding() or @ride_number == ride_count { return }
+  @earlier = arrays.map(Passenger.all, passenger => @haul_of(passenger))
+  @ride_number += 1
+  @ride = board(@seed, @ride_number)
+}
+
+pub fn Day.haul_before_ride(self, passenger: Passenger) -> Haul { @earlier[Int(passenger)] }
+
+// This includes the present ride as soon as that's over.
+pub fn Day.haul_of(self, passenger: Passenger) -> Haul {
+  seat = @seat_of(passenger)
+  @haul_before_ride(passenger).after(@ride.fate(), seat, @ride.latest().deal.bags[seat])
+}
+
+// The richest comes first. Passengers who tie share a place.
+pub fn Day.standings(self) -> List<Standing> {
+  totals = Passenger.all.map(passenger => @haul_of(passenger).total())
+  Passenger.all
+    .map(passenger => {
+      haul = @haul_of(passenger)
+      Standing { passenger, place: 1 + totals.count(total => total > haul.total()), haul }
+    })
+    .sorted_by(standing => standing.place)
+}

@@ -1,0 +1,80 @@
+// Plays a whole day, going round `moves` as often as it takes. Returns the day as each ride ended.
+fn ride_endings(seed: Int, moves: [Move]) -> List<Day> {
+  var day = Day(seed), endings = List<Day>()
+  for turn in 0..ride_count * leg_count {
+    day.play(moves[turn % moves.size])
+    if day.is_riding() { continue }
+    endings.push(day)
+    if day.is_over() { break }
+    day.board_next()
+  }
+
+  endings
+}
+
+test "a day is five rides, and the player sits in every seat" {
+  endings = ride_endings(3, [:window])
+  expect endings.map(day => day.seat_of(:you)) == [2, 3, 4, 0, 1]
+  expect endings.map(day => day.is_over()) == [false, false, false, false, true]
+}
+
+test "hauls match a tally that's kept by hand" (seed: Int, moves: [Move; 7]) {
+  var shopping = [4; 5], durians = [0; 5]
+  for day in ride_endings(seed, moves) {
+    for index, passenger in Passenger.all {
+      seat = day.seat_of(passenger)
+      match day.ride.latest().deal.bags[seat] {
+        :durian => if day.ride.latest().searched == some(seat) {
+          shopping[index] = 0
+        } else {
+          durians[index] += 1
+        }
+        :mangosteens => shopping[index] += 5
+        :buns => shopping[index] += 3
+        :bananas => shopping[index] += 2
+        :leeks => shopping[index] += 1
+      }
+
+      expect day.haul_of(passenger) == Haul { shopping: shopping[index], durians: durians[index] }
+    }
+  }
+}
+
+test "the player's move is made from the player's seat, and the rivals can't see it coming" (
+  seed: Int,
+  move: Move,
+) {
+  var day = Day(seed), other = Day(seed)
+  day.play(move)
+  other.play(:stay)
+  expect day.ride.latest().moves[2] == move
+  expect [0, 1, 3, 4].all(seat => day.ride.latest().moves[seat] == other.ride.latest().moves[seat])
+}
+
+test "a seed gives the same deals and tunnels however the day is played" (seed: Int) {
+  (idle, busy) = (ride_endings(seed, [:stay]), ride_endings(seed, [:swap(0), :swap(4)]))
+  expect idle.map(day => day.ride.route) == busy.map(day => day.ride.route)
+  expect idle.map(day => day.ride.legs[0]) == busy.map(day => day.ride.legs[0])
+}
+
+test "passengers who tie share a place" {
+  hauls = [
+    Haul { shopping: 3 },
+    Haul { shopping: 16 },
+    Haul { shopping: 1, durians: 1 },
+    Haul { shopping: 0 },
+    Haul { shopping: 9 },
+  ]
+  standings = Day { ..Day(1), earlier: hauls }.standings()
+  expect standings.map(it => (it.passenger.name, it.place))
+    == [("mei", 1), ("raj", 1), ("tan", 3), ("you", 4), ("siti", 5)]
+}
+
+test "neither the conductor nor the smuggler wins nearly every ride" {
+  var rides = List<Day>()
+  for seed in 0..40 {
+    rides.extend(ride_endings(seed, [:swap(1), :window, :stay, :swap(3)]))
+  }
+
+  expect 60 <= rides.count(day => day.ride.fate() is :carried_off(_)) <= 140
+}
