@@ -1,0 +1,14 @@
+// Where things are in the picture, in its own units. The front of the bus is on the left.
+import ../rules/seats { Seat }
+
+pub const width = 1100.0
+pub const height = 540.0
+
+pub const seat_width = 160.0
+pub const floor_y = 432.0
+pub const head_y = 238.0
+pub const card_y = 340.0
+
+const first_seat_left = 150.0
+
+pub fn seat_x(seat: Seat) -> F64 { first_seat_left + seat_width * (F64(seat) + 0.5) }
