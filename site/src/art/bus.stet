@@ -2,7 +2,7 @@
 import browser
 import math { tau }
 import ../rules/seats { Seat, seats }
-import ./cards
+import ./goods
 import ./layout { floor_y, seat_x }
 import ./pen { Pen, at, box, cream, disc, ink, label, line, oval, shape }
 
@@ -92,7 +92,7 @@ fn draw_notice(pen: Pen) {
   box(pen, cream, 966.0, 142.0, 84.0, 112.0, 8.0)
   at(pen, 1008.0, 184.0, () => {
     pen.scale(0.8, 0.8)
-    cards.draw_goods(pen, :durian)
+    goods.draw(pen, :durian)
     line(pen, paint, 6.0, "M-27 -27 a38 38 0 0 0 54 54 a38 38 0 0 0 -54 -54 l54 54")
   })
 

@@ -3,8 +3,11 @@ import random
 
 pub const leg_count = 6
 
-// Legs are numbered from 1. Leg 0 stands for boarding, when nobody has moved yet.
-pub type LegNumber = Int where 0 <= it <= leg_count
+// Leg n ends at stop n. Leg 0 stands for boarding, when nobody has moved yet.
+pub const stop_names = [
+  "Wet Market", "Temple Street", "Clock Tower", "Ferry Pier", "Pepper Hill", "Old Cinema",
+  "Terminus",
+]
 
 // The legs that go through a tunnel, where swaps can't be seen.
 pub data Route { tunnels: List<Int> }

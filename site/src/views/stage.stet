@@ -1,9 +1,10 @@
 // The canvas, and the loop that paints it.
 import browser
-import ../art/bus
 import ../art/layout
 import ../art/pen { Pen }
-import ../art/scenery
+import ../art/picture
+import ../art/scene
+import ../game
 
 pub view Stage() {
   <div class="stage">
@@ -14,11 +15,9 @@ pub view Stage() {
 fn animate(canvas: HTMLCanvasElement) {
   pen = canvas.get_context("2d") else return
   loop {
+    clock = await Window.next_frame() / 1000.0
     fit(canvas, pen)
-    scenery.draw(pen, 1, 0.0)
-    bus.draw(pen, "Wet Market", [0.0; 5])
-    bus.draw_wheels(pen, 0.0)
-    _ = await Window.next_frame()
+    picture.draw(pen, scene.waiting(game.day, game.now), clock)
   }
 }
 

@@ -1,0 +1,71 @@
+// Everything that one frame shows, as plain values. The other files in art/ only paint it.
+import ../rules/bags { Bag }
+import ../rules/conductor
+import ../rules/day { Day, RideNumber }
+import ../rules/passengers { Passenger }
+import ../rules/route { stop_names }
+import ../rules/seats { Seat, seats }
+import ../rules/sightings { Sighting }
+import ./layout { card_y, seat_x }
+
+pub type Mood = calm | queasy | sly | alarmed | glum | joyful
+
+// A passenger who is reaching has one hand at that x.
+pub type Pose = holding | clinging | airing | cheering | reaching(F64)
+
+pub data Figure {
+  passenger: Passenger,
+  smell: F64,
+  mood: Mood,
+  gaze: F64,  // This goes from -1 for the front of the bus to 1 for the back.
+  pose: Pose = :holding,
+  window: F64 = 0.0,  // This goes from 0 for shut to 1 for open.
+  says: Text? = none,
+}
+
+// `bag` is none unless the player knows it. A card that they know but that's face down gets a tag.
+pub data Card { x: F64, y: F64 = card_y, tilt: F64 = 0.0, bag: Bag?, face_up: F64 }
+
+pub data Conductor { x: F64, gaze: F64, says: Text? = none }
+
+// `figures` and `cards` have an item for each seat.
+pub data Scene {
+  ride_number: RideNumber,
+  sign: Text,
+  traveled: F64,
+  darkness: F64 = 0.0,
+  figures: List<Figure>,
+  cards: List<Card>,
+  conductor: Conductor,
+}
+
+pub const leg_length = 1500.0
+
+// The bus as it waits at a stop, as far as the player can tell.
+pub fn waiting(day: Day, seen: Sighting) -> Scene {
+  stop = day.ride.legs.size - 1
+  suspect = conductor.likeliest(seen.suspicion)
+  Scene {
+    ride_number: day.ride_number,
+    sign: stop_names[stop],
+    traveled: leg_length * F64(stop + 7 * day.ride_number),
+    figures: seats.map(seat => Figure {
+      passenger: day.passenger_in(seat),
+      smell: F64(seen.smell[seat]),
+      mood: if seen.smell[seat] >= 40 { :queasy } else { :calm },
+      gaze: F64(suspect - seat).clamp(-1.0, 1.0),
+    }),
+    cards: seats.map(seat => Card {
+      x: seat_x(seat),
+      bag: seen.known[seat],
+      face_up: if seat == day.seat_of(:you) { 1.0 } else { 0.0 },
+    }),
+    conductor: standing_by(suspect),
+  }
+}
+
+// The conductor hovers by whoever he suspects, on the side that's nearer the middle of the bus.
+fn standing_by(seat: Seat) -> Conductor {
+  side = if seat < 3 { 1.0 } else { -1.0 }
+  Conductor { x: seat_x(seat) + side * layout.seat_width / 2.0, gaze: -side }
+}
