@@ -2,4 +2,46 @@
 
 @palette { color: #17707a; gray: warm }
 
-.stage canvas { display: block; width: 100%; aspect-ratio: 1100 / 540 }
+:root {
+  --radius: 12px;
+  --font-heading: ui-rounded, "Trebuchet MS", system-ui, sans-serif;
+  --paper: light-dark(#fbf1dc, #14252a);
+  --panel: light-dark(#fffcf4, #1d343a);
+  --edge: light-dark(#e4d3ae, #32525a);
+  --fume: light-dark(#86b016, #b5e02f);
+  --alarm: light-dark(#c23a25, #ff8e78);
+  --gold: #ffc63d;
+  --gold-wash: light-dark(#fff1c4, #453f20);
+  --night: #232038;
+}
+
+body { background: var(--paper) }
+:where(.page) :is(h1, h2, p) { margin: 0 }
+
+/* The page narrows in a short window, so that the bus and its buttons fit without scrolling. */
+.page {
+  display: grid;
+  grid-template-columns: minmax(0, 1fr) 296px;
+  gap: 10px 16px;
+  max-width: clamp(1080px, (100dvh - 345px) * 2.04 + 344px, 1560px);
+  margin-inline: auto;
+  padding: 10px 16px 16px;
+}
+
+.masthead { grid-column: 1 / -1; display: flex; align-items: center; gap: 4px 14px }
+.masthead h1 { font-size: 1.65rem; font-weight: 800; white-space: nowrap }
+.masthead em { color: light-dark(#5f8408, #c6f03c) }
+.ride-number { margin-inline-end: auto; color: var(--muted-foreground); font-weight: 600; white-space: nowrap }
+
+button[aria-disabled="true"] { opacity: 0.5; cursor: default }
+
+@media (width < 1000px) {
+  .page { grid-template-columns: minmax(0, 1fr) }
+}
+
+@media (width < 700px) {
+  .page { padding: 8px 8px 16px }
+  .masthead { gap: 2px 8px }
+  .masthead h1 { font-size: 1.1rem }
+  .ride-number { font-size: 0.75rem }
+}

@@ -1,8 +1,19 @@
+import ./game
+import ./rules/day { ride_count }
+import ./views/controls { Controls }
+import ./views/plates { Plates }
 import ./views/stage { Stage }
 
 view Page() {
-  <main>
-    <h1>"Whose Bag Smells"</h1>
-    <Stage/>
-  </main>
+  <div class="page">
+    <header class="masthead">
+      <h1>"Whose Bag " <em>"Smells"</em></h1>
+      <p class="ride-number">"Ride {game.day.ride_number} of {ride_count}"</p>
+    </header>
+    <main>
+      <Stage/>
+      <Plates/>
+      <Controls/>
+    </main>
+  </div>
 }

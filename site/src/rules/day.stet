@@ -61,6 +61,11 @@ pub fn Day.seen_by(self, passenger: Passenger) -> List<Sighting> {
   sightings.seen_from(@ride, @seat_of(passenger))
 }
 
+// What the player made of the latest leg.
+pub fn Day.latest_sighting(self) -> Sighting {
+  @seen_by(:you).last() else panic("boarding is always seen")
+}
+
 pub fn Day.is_riding(self) -> Bool { @ride.fate() == :aboard }
 
 pub fn Day.is_over(self) -> Bool { @ride_number == ride_count and not @is_riding() }

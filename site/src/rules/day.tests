@@ -78,3 +78,11 @@ test "neither the conductor nor the smuggler wins nearly every ride" {
 
   expect 60 <= rides.count(day => day.ride.fate() is :carried_off(_)) <= 140
 }
+
+// A first ride in which everyone's moves are given. The player boards with the durian in the middle
+// seat, and the others are Siti, Mr Tan, Auntie Mei and Uncle Raj, from the front.
+pub fn staged(tunnels: List<Int>, legs: [swaps.Moves]) -> Day {
+  var staged_ride = ride.boarded(tunnels)
+  for moves in legs { staged_ride.advance(moves, :backward) }
+  Day { ..Day(0), ride: staged_ride }
+}

@@ -55,7 +55,7 @@ fn taste(rival: Passenger, move: Move, is_dark: Bool) -> F64 {
 }
 
 fn Outlook.urge(self, move: Move) -> F64 {
-  bag = @now.known[@seat] else panic("a passenger knows their own bag")
+  bag = @now.bag_in(@seat)
   if bag == :durian { @urge_with_durian(move) } else { @urge_without_durian(move, bag) }
 }
 

@@ -20,6 +20,9 @@ pub data Sighting {
   known: Known,
 }
 
+// This is for the passenger's own seat, or the one that was searched.
+pub fn Sighting.bag_in(self, seat: Seat) -> Bag { @known[seat] else panic("that bag is face down") }
+
 // There's a sighting for each leg so far, starting with boarding.
 pub fn seen_from(ride: Ride, viewer: Seat) -> List<Sighting> {
   claim result.size == ride.legs.size

@@ -1,0 +1,38 @@
+.controls {
+  display: grid;
+  grid-template-columns: 1fr 168px 168px;
+  align-items: center;
+  gap: 10px;
+  min-height: 104px;
+  margin-top: 10px;
+  padding: 10px 10px 10px 18px;
+  border: 1px solid var(--edge);
+  border-radius: 16px;
+  background: var(--panel);
+}
+
+.news { display: grid; gap: 2px; line-height: 1.3 }
+.recap { font-size: 1.05rem; font-weight: 700 }
+.forecast { color: var(--muted-foreground) }
+
+.move {
+  flex-direction: column;
+  gap: 3px;
+  height: 80px;
+  padding: 6px 10px;
+  border: 0;
+  background: var(--primary);
+  color: var(--primary-foreground);
+  line-height: 1.2;
+  white-space: normal;
+}
+
+.move:hover { filter: brightness(1.12) }
+.move strong { display: flex; align-items: center; gap: 6px; font-size: 1rem }
+.move small { color: inherit; font-size: 0.76rem; font-weight: 400 }
+
+@media (width < 700px) {
+  .controls { grid-template-columns: 1fr 1fr; padding: 10px }
+  .news { grid-column: 1 / -1; order: 1; min-height: 4.5em; align-content: start }
+  .move { height: 68px }
+}

@@ -1,0 +1,51 @@
+/* The padding is the 150 units at each end of the bus, which puts each plate under its seat. */
+.plates {
+  display: grid;
+  grid-template-columns: repeat(5, minmax(0, 1fr));
+  margin: 0;
+  padding: 2px 13.636% 10px;
+  border-radius: 0 0 16px 16px;
+  background: #4a4550;
+  list-style: none;
+  direction: ltr;
+}
+
+.plate {
+  position: relative;
+  display: flex;
+  flex-direction: column;
+  gap: 4px;
+  margin: 0 3px;
+  padding: 7px 8px 8px;
+  border-radius: 10px;
+  background: var(--panel);
+  font-size: 0.75rem;
+  line-height: 1.25;
+}
+
+.mine { background: var(--gold-wash); box-shadow: 0 0 0 2px var(--gold) }
+h2 { font-size: 0.95rem; font-weight: 800; line-height: 1.1; text-align: center; white-space: nowrap }
+.deed { color: var(--muted-foreground); text-align: center }
+
+.gauge { display: grid; grid-template-columns: 1fr auto; gap: 1px; font-variant-numeric: tabular-nums }
+.track { grid-column: 1 / -1; height: 6px; overflow: hidden; border-radius: 3px; background: var(--edge) }
+.track div { height: 100%; border-radius: 3px; background: var(--fume); transition: width 0.5s }
+.suspicion .track div { background: light-dark(#56659c, #8fa0d0) }
+.suspect .suspicion { color: var(--alarm); font-weight: 800 }
+.suspect .suspicion .track div { background: var(--alarm) }
+
+button, .holding { min-height: 32px; margin-top: auto; font-weight: 700 }
+button { padding: 0; border: 0; background: var(--primary); color: var(--primary-foreground) }
+button:hover { filter: brightness(1.12) }
+.holding { display: grid; place-items: center; font-size: 0.85rem; text-transform: capitalize }
+.suspicion { margin-bottom: 3px }
+
+@media (width < 700px) {
+  .plates { padding: 2px 0 6px }
+  .plate { margin: 0 2px; padding: 6px 3px 4px; font-size: 0.62rem }
+  h2 { font-size: 0.68rem }
+  .deed { min-height: 2.5em }
+  .holding { font-size: 0.62rem }
+  button, .holding { min-height: 42px }
+  button { gap: 2px; font-size: 0.75rem }
+}

@@ -1,0 +1,52 @@
+// A plate under each seat, with what's known about it and the button that swaps with it.
+import icons { Icon }
+import ../game
+import ../rules/conductor
+import ../rules/seats { Seat, seats }
+import ../words
+
+pub view Plates() {
+  <ol class="plates" aria-label="Seats, from the front">
+    for seat in seats { <Plate seat={seat}/> }
+  </ol>
+}
+
+view Plate(seat: Seat) {
+  live passenger = game.day.passenger_in(seat)
+  live is_suspect = conductor.likeliest(game.now.suspicion) == seat
+  live is_boarding = game.day.ride.legs.size == 1
+
+  <li class="plate" class.mine={@passenger == :you} class.suspect={@is_suspect}>
+    <h2>{@passenger.label}</h2>
+    <p class="deed">
+      if @is_boarding { "Just boarded" } else { {words.deed(game.now, seat)} }
+    </p>
+    <Gauge kind="smell" label="Smell" level={game.now.smell[seat]} most={120}/>
+    <Gauge
+      kind="suspicion"
+      label={if @is_suspect { "Suspect!" } else { "Suspicion" }}
+      level={game.now.suspicion[seat]}
+      most={200}
+    />
+    if @passenger == :you {
+      <p class="holding">{game.now.bag_in(seat).label}</p>
+    } else {
+      if game.now.known[seat] is some(bag) { <p class="sr-only">"Has {words.priced(bag)}"</p> }
+      <button
+        aria-label="Swap with {@passenger.label}"
+        aria-disabled={not game.can_move}
+        on.click={game.play(:swap(seat))}
+      >
+        <Icon name={icons.arrow_left_right}/>"Swap"
+      </button>
+    }
+  </li>
+}
+
+view Gauge(kind: Literal, label: Str, level: Int, most: Int) {
+  <div class="gauge {kind}">
+    <span>{label}</span>
+    <b>"{level}"</b>
+    <div class="track"><div style.width="{min(100, level * 100 / most)}%"></div></div>
+  </div>
+}

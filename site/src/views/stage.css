@@ -1,0 +1,7 @@
+.stage { overflow: hidden; border-radius: 16px 16px 0 0; background: #4a4550 }
+canvas { display: block; width: 100%; aspect-ratio: 1100 / 540 }
+
+/* A phone shows only the 800 units that the seats take up. */
+@media (width < 700px) {
+  canvas { width: 137.5%; max-width: none; margin-left: -18.75% }
+}

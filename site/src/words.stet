@@ -1,0 +1,82 @@
+// The sentences that tell the player what has happened, and what's coming.
+import ./rules/bags { Bag }
+import ./rules/day { Day }
+import ./rules/route { Route, ends_in_check, leg_count }
+import ./rules/seats { Seat, seats }
+import ./rules/sightings { Sighting }
+
+pub fn priced(bag: Bag) -> Text { "the {bag.label} (${bag.worth})" }
+
+fn name(day: Day, seat: Seat) -> Text { day.passenger_in(seat).label }
+
+// What a passenger was seen to do on a leg, in a few words.
+pub fn deed(seen: Sighting, seat: Seat) -> Text {
+  partner = seen.partners[seat]
+  match seen.moves[seat] {
+    some(:swap(target)) if target == partner => "Swapped bags"
+    _ if partner != seat => "Bag was taken"
+    some(:swap(_)) => "Tried to swap"
+    some(:window) => "Opened window"
+    some(:stay) => "Stayed put"
+    none => "Hidden by the dark"
+  }
+}
+
+// What the last leg meant for the player.
+pub fn recap(day: Day, seen: Sighting) -> Text {
+  me = day.seat_of(:you)
+  bag = priced(seen.bag_in(me))
+  if day.ride.legs.size == 1 { return "You board with {bag}." }
+
+  partner = seen.partners[me]
+  if partner != me {
+    if seen.moves[me] == :swap(partner) {
+      return "You swapped with {name(day, partner)}, and got {bag}."
+    }
+
+    return "{name(day, partner)} took your bag, and left you {bag}."
+  }
+
+  match seen.moves[me] {
+    some(:swap(target)) if seen.moves[target] == :stay =>
+      "{name(day, target)} held on tight. You still have {bag}."
+    some(:swap(target)) =>
+      "{name(day, target)} swapped with someone else first. You still have {bag}."
+    some(:window) => "You aired your seat, and still have {bag}."
+    else => {
+      grabbers = seats.filter(seat => seen.moves[seat] == :swap(me)).map(seat => name(day, seat))
+      if grabbers.is_empty() {
+        "You stayed put with {bag}."
+      } else {
+        "You held off {listed(grabbers)}, and still have {bag}."
+      }
+    }
+  }
+}
+
+// This is none unless the conductor has just searched an innocent bag.
+pub fn false_alarm(day: Day, seen: Sighting) -> Text? {
+  seat = try seen.searched
+  bag = seen.bag_in(seat)
+  if bag == :durian { return none }
+  owner = if day.passenger_in(seat) == :you { "your" } else { "{name(day, seat)}’s" }
+  "The conductor searched {owner} bag, and found only {bag.label}."
+}
+
+// What to allow for on the leg that's about to be played.
+pub fn forecast(route: Route, leg: Int) -> Text {
+  check = if leg == leg_count {
+    "Last stop next: one more bag check, then everyone gets off."
+  } else if ends_in_check(leg) {
+    "Bag check at the next stop."
+  } else {
+    "Bag check in {if ends_in_check(leg + 1) { 2 } else { 3 }} stops."
+  }
+
+  if route.is_dark(leg) { "Tunnel ahead: swaps won’t be seen. {check}" } else { check }
+}
+
+pub fn listed(names: [Text]) -> Text {
+  last = names.last() else return ""
+  if names.size == 1 { last } else { "{names[..names.size - 1].join(", ")} and {last}" }
+}

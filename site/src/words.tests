@@ -1,0 +1,55 @@
+import ./rules/day { staged }
+import ./rules/swaps { Moves }
+
+fn recap_of(moves: Moves) -> Text {
+  day = staged([], [moves])
+  recap(day, day.latest_sighting())
+}
+
+test "the recap says what became of the player's move" {
+  expect recap_of([:stay, :stay, :swap(3), :window, :stay])
+    == "You swapped with Auntie Mei, and got the buns ($3)."
+  expect recap_of([:stay, :swap(2), :swap(4), :stay, :window])
+    == "Mr Tan took your bag, and left you the bananas ($2)."
+  expect recap_of([:stay, :stay, :swap(0), :stay, :stay])
+    == "Siti held on tight. You still have the durian ($15)."
+  expect recap_of([:window, :swap(0), :swap(0), :stay, :stay])
+    == "Siti swapped with someone else first. You still have the durian ($15)."
+  expect recap_of([:stay, :stay, :window, :stay, :stay])
+    == "You aired your seat, and still have the durian ($15)."
+  expect recap_of([:stay; 5]) == "You stayed put with the durian ($15)."
+  expect recap_of([:swap(2), :swap(2), :stay, :stay, :swap(2)])
+    == "You held off Siti, Mr Tan and Uncle Raj, and still have the durian ($15)."
+}
+
+fn deeds(tunnels: List<Int>) -> List<Text> {
+  seen = staged(tunnels, [[:swap(1), :window, :stay, :swap(2), :window]]).latest_sighting()
+  seats.map(seat => deed(seen, seat))
+}
+
+test "deeds give away nothing that a tunnel hid" {
+  expect deeds([])
+    == ["Swapped bags", "Bag was taken", "Stayed put", "Tried to swap", "Opened window"]
+  expect deeds([1])
+    == ["Hidden by the dark", "Opened window", "Stayed put", "Tried to swap", "Opened window"]
+}
+
+test "a search that misses is reported" {
+  airing: Moves = [:stay, :stay, :window, :stay, :stay]
+  day = staged([], [airing, airing, airing])
+  expect false_alarm(day, day.latest_sighting())
+    == "The conductor searched Auntie Mei’s bag, and found only buns."
+  expect false_alarm(day, day.seen_by(:you)[2]) is none
+}
+
+test "the forecast counts down to each check, and warns of a tunnel" {
+  route = Route { tunnels: [2, 6] }
+  expect [1, 2, 3, 4, 5, 6].map(leg => forecast(route, leg)) == [
+    "Bag check in 3 stops.",
+    "Tunnel ahead: swaps won’t be seen. Bag check in 2 stops.",
+    "Bag check at the next stop.",
+    "Bag check in 3 stops.",
+    "Bag check in 2 stops.",
+    "Tunnel ahead: swaps won’t be seen. Last stop next: one more bag check, then everyone gets off.",
+  ]
+}
