@@ -15,7 +15,7 @@
   --night: #232038;
 }
 
-body { background: var(--paper) }
+html, body { background: var(--paper) }
 :where(.page) :is(h1, h2, p) { margin: 0 }
 
 /* The page narrows in a short window, so that the bus and its buttons fit without scrolling. */

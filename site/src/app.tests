@@ -1,4 +1,4 @@
-import test_tabs { BrowserTab, css, open_blank_tab }
+import test_tabs { BrowserTab, css, open_blank_tab, wait }
 
 with test_tabs
 
@@ -11,7 +11,10 @@ pub fn open_day(seed: Int) -> BrowserTab {
   tab
 }
 
-pub fn make_move(tab: BrowserTab, label: Str) { tab.click(label) }
+pub fn make_move(tab: BrowserTab, label: Str) {
+  tab.click(label)
+  tab.click("Skip")
+}
 
 test "the first screen shows the player's bag, the first whiff and what's ahead" {
   tab = open_day(10)
@@ -48,4 +51,26 @@ test "a swap button swaps with the passenger above it" {
   expect tab.is_visible("You swapped with Mr Tan, and got the leeks ($1).")
   expect tab.texts(css(".holding")) == ["leeks"]
   expect tab.texts(css(".plate:nth-child(2) .sr-only")) == ["Has the durian ($15)"]
+}
+
+test "a leg's outcome is held back until the bus has pulled in" {
+  tab = open_day(10)
+  tab.click("Open window")
+  wait(3s)
+  expect tab.texts(css(".news p")) == ["On to Temple Street…"]
+  expect tab.texts(css(".holding")) == ["durian"]
+  wait(300ms)
+  expect tab.texts(css(".holding")) == ["leeks"]
+  expect not tab.is_visible("Skip")
+}
+
+test "a double click makes one move, and a skipped leg doesn't cut the next one short" {
+  tab = open_day(10)
+  tab.double_click("Stay put")
+  wait(2s)
+  tab.click("Skip")
+  expect tab.is_visible("Tunnel ahead: swaps won’t be seen. Bag check in 2 stops.")
+  tab.click("Stay put")
+  wait(2s)
+  expect tab.is_visible("Into the tunnel…")
 }

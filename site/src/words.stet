@@ -1,7 +1,7 @@
 // The sentences that tell the player what has happened, and what's coming.
 import ./rules/bags { Bag }
 import ./rules/day { Day }
-import ./rules/route { Route, ends_in_check, leg_count }
+import ./rules/route { Route, ends_in_check, leg_count, stop_names }
 import ./rules/seats { Seat, seats }
 import ./rules/sightings { Sighting }
 
@@ -11,6 +11,7 @@ fn name(day: Day, seat: Seat) -> Text { day.passenger_in(seat).label }
 
 // What a passenger was seen to do on a leg, in a few words.
 pub fn deed(seen: Sighting, seat: Seat) -> Text {
+  if seen.number == 0 { return "Just boarded" }
   partner = seen.partners[seat]
   match seen.moves[seat] {
     some(:swap(target)) if target == partner => "Swapped bags"
@@ -26,7 +27,7 @@ pub fn deed(seen: Sighting, seat: Seat) -> Text {
 pub fn recap(day: Day, seen: Sighting) -> Text {
   me = day.seat_of(:you)
   bag = priced(seen.bag_in(me))
-  if day.ride.legs.size == 1 { return "You board with {bag}." }
+  if seen.number == 0 { return "You board with {bag}." }
 
   partner = seen.partners[me]
   if partner != me {
@@ -52,6 +53,11 @@ pub fn recap(day: Day, seen: Sighting) -> Text {
       }
     }
   }
+}
+
+// What's going on while the player waits for the bus to reach the next stop.
+pub fn under_way(route: Route, leg: Int) -> Text {
+  if route.is_dark(leg) { "Into the tunnel…" } else { "On to {stop_names[leg]}…" }
 }
 
 // This is none unless the conductor has just searched an innocent bag.

@@ -34,3 +34,14 @@ pub fn draw_stink_lines(pen: Pen, figure: Figure, seat: Seat, clock: F64) {
     }
   })
 }
+
+// Air streams out of an open window.
+pub fn draw_draft(pen: Pen, figure: Figure, seat: Seat, clock: F64) {
+  at(pen, seat_x(seat), 0.0, () => {
+    for index, y in [160.0, 178.0, 196.0] {
+      run = (clock * 1.6 + F64(index) * 0.4).floor_mod(1.0)
+      pen.global_alpha = figure.window * 4.0 * run * (1.0 - run)
+      line(pen, "#ffffff", 4.0, "M{-62.0 + 70.0 * run} {y} h40 a7 7 0 1 0 -6 -10")
+    }
+  })
+}

@@ -8,6 +8,7 @@ pub const seat_width = 160.0
 pub const floor_y = 432.0
 pub const head_y = 238.0
 pub const card_y = 340.0
+pub const searched_card_y = 280.0
 
 const first_seat_left = 150.0
 

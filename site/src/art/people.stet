@@ -1,11 +1,15 @@
 // The passengers' bodies, and the conductor. `clock` is in seconds, and keeps them all fidgeting.
 import browser
+import math { tau }
 import ../rules/passengers { Passenger }
 import ../rules/seats { Seat }
 import ./faces
 import ./layout { head_y, seat_x }
 import ./pen { Pen, at, box, disc, ink, line, oval, shape }
 import ./scene { Conductor, Figure }
+
+const conductors_skin = "#c68a5c"
+const uniform = "#232f55"
 
 data Outfit { skin: Str, top: Str, trousers: Str }
 
@@ -59,10 +63,8 @@ pub fn draw_arms(pen: Pen, figure: Figure, seat: Seat) {
 }
 
 pub fn draw_conductor(pen: Pen, conductor: Conductor, clock: F64) {
-  (skin, uniform) = ("#c68a5c", "#232f55")
-
   // His legs swing as his place changes, so they're still when he is.
-  stride = 12.0 * ((conductor.x - layout.seat_x(0)) / layout.seat_width * 6.283).sin()
+  stride = 12.0 * ((conductor.x - seat_x(0)) / layout.seat_width * tau).sin()
   at(pen, conductor.x, 0.0, () => {
     for side in [-1.0, 1.0] {
       foot = side * (10.0 + stride)
@@ -76,24 +78,25 @@ pub fn draw_conductor(pen: Pen, conductor: Conductor, clock: F64) {
     for y in [248.0, 268.0, 288.0] { disc(pen, "#f2c14e", 0.0, y, 3.0) }
     line(pen, "#8a5a26", 5.0, "M-20 224 L18 312")
     box(pen, "#b9c2c6", 2.0, 304.0, 26.0, 24.0, 5.0)
-    at(
-      pen,
-      5.0 * conductor.gaze,
-      188.0,
-      () => draw_conductors_head(pen, skin, conductor.gaze, clock),
-    )
+    at(pen, 5.0 * conductor.gaze, 188.0, () => draw_conductors_head(pen, conductor.gaze, clock))
   })
 }
 
-fn draw_conductors_head(pen: Pen, skin: Str, gaze: F64, clock: F64) {
+pub fn draw_conductors_hands(pen: Pen, conductor: Conductor) {
+  for side in [-1.0, 1.0] {
+    disc(pen, conductors_skin, conductor.x + side * 38.0, layout.searched_card_y + 8.0, 9.5)
+  }
+}
+
+fn draw_conductors_head(pen: Pen, gaze: F64, clock: F64) {
   pen.rotate(0.12 * gaze)
-  oval(pen, skin, 0.0, 0.0, 28.0, 31.0)
+  oval(pen, conductors_skin, 0.0, 0.0, 28.0, 31.0)
   faces.draw_eyes(pen, gaze, false)
   line(pen, ink, 3.4, "M-20 -11 l15 5 M20 -11 l-15 5")
   shape(pen, "#dcdcd6", "M0 13 q16 -2 25 12 q-16 2 -25 -4 q-9 6 -25 4 q9 -14 25 -12")
   twitch = max((clock * 9.0).sin(), 0.0) * max((clock * 1.3).sin(), 0.0)
   oval(pen, "#b56c48", 11.0 * gaze, 10.0 - 2.0 * twitch, 12.0 + 2.0 * twitch, 8.0)
-  shape(pen, "#232f55", "M-28 -19 l-7 -20 q35 -18 70 0 l-7 20 z")
+  shape(pen, uniform, "M-28 -19 l-7 -20 q35 -18 70 0 l-7 20 z")
   box(pen, "#f2c14e", -28.0, -24.0, 56.0, 5.0)
   oval(pen, ink, 6.0 * gaze, -17.0, 31.0, 4.5)
   disc(pen, "#f2c14e", 0.0, -35.0, 5.5)

@@ -26,7 +26,7 @@ pub data Figure {
 // `bag` is none unless the player knows it. A card that they know but that's face down gets a tag.
 pub data Card { x: F64, y: F64 = card_y, tilt: F64 = 0.0, bag: Bag?, face_up: F64 }
 
-pub data Conductor { x: F64, gaze: F64, says: Text? = none }
+pub data Conductor { x: F64, gaze: F64, says: Text? = none, is_holding_card: Bool = false }
 
 // `figures` and `cards` have an item for each seat.
 pub data Scene {
@@ -34,21 +34,21 @@ pub data Scene {
   sign: Text,
   traveled: F64,
   darkness: F64 = 0.0,
+  has_confetti: Bool = false,
   figures: List<Figure>,
   cards: List<Card>,
   conductor: Conductor,
 }
 
-pub const leg_length = 1500.0
+const leg_length = 1500.0
 
 // The bus as it waits at a stop, as far as the player can tell.
 pub fn waiting(day: Day, seen: Sighting) -> Scene {
-  stop = day.ride.legs.size - 1
   suspect = conductor.likeliest(seen.suspicion)
   Scene {
     ride_number: day.ride_number,
-    sign: stop_names[stop],
-    traveled: leg_length * F64(stop + 7 * day.ride_number),
+    sign: stop_names[seen.number],
+    traveled: leg_length * F64(seen.number + 7 * day.ride_number),
     figures: seats.map(seat => Figure {
       passenger: day.passenger_in(seat),
       smell: F64(seen.smell[seat]),

@@ -11,17 +11,24 @@ pub type Known = [Bag?; seat_count]
 
 // One leg, without what was hidden from the passenger.
 pub data Sighting {
+  number: Int,
   is_dark: Bool,
   moves: [Move?; seat_count],
   partners: Partners,
   smell: Levels,
   suspicion: Levels,
   searched: Seat?,
+  known_before_search: Known,
   known: Known,
 }
 
 // This is for the passenger's own seat, or the one that was searched.
 pub fn Sighting.bag_in(self, seat: Seat) -> Bag { @known[seat] else panic("that bag is face down") }
+
+// How things stood when the bus pulled in, before the conductor opened anything.
+pub fn Sighting.before_search(self) -> Sighting {
+  Sighting { ..self, searched: none, known: @known_before_search }
+}
 
 // There's a sighting for each leg so far, starting with boarding.
 pub fn seen_from(ride: Ride, viewer: Seat) -> List<Sighting> {
@@ -44,14 +51,20 @@ pub fn seen_from(ride: Ride, viewer: Seat) -> List<Sighting> {
     invariant every n in 0..number { is_true_of(sightings[n].known, ride.legs[n]) }
 
     is_dark = ride.route.is_dark(number)
-    known = remember(known, leg, viewer, is_dark)
+    known_before_search = remember(known, leg, viewer, is_dark)
+    known = known_before_search
+
+    // Everyone sees a bag that the conductor opens.
+    if leg.searched is some(seat) { known[seat] = leg.deal.bags[seat] }
     sightings.push(Sighting {
+      number,
       is_dark,
       moves: arrays.map(seats, seat => seen_move(leg, seat, viewer, is_dark)),
       partners: arrays.map(seats, seat => seen_partner(leg, seat, viewer, is_dark)),
       smell: leg.smell,
       suspicion: leg.suspicion,
       searched: leg.searched,
+      known_before_search,
       known,
     })
   }
@@ -66,10 +79,10 @@ spec fn is_true_of(known: Known, leg: Leg) -> Bool {
 }
 
 // A passenger follows the bags that they know through each swap. In the dark they lose track of all
-// but the one that they handed over. Everyone sees a bag that the conductor opens.
+// but the one that they handed over.
 fn remember(before: Known, leg: Leg, viewer: Seat, is_dark: Bool) -> Known {
   arrays.map(seats, seat => {
-    if seat == viewer or leg.searched == some(seat) { return some(leg.deal.bags[seat]) }
+    if seat == viewer { return some(leg.deal.bags[seat]) }
     if is_dark and leg.partners[seat] != viewer { none } else { before[leg.partners[seat]] }
   })
 }

@@ -39,4 +39,5 @@ test "everyone sees the bag that the conductor opens" {
   }
 
   expect latest(ride, 0).known == [some(Bag.leeks), none, none, some(Bag.buns), none]
+  expect latest(ride, 0).before_search().known == [some(Bag.leeks), none, none, none, none]
 }

@@ -11,7 +11,7 @@
   background: var(--panel);
 }
 
-.news { display: grid; gap: 2px; line-height: 1.3 }
+.news { display: flex; align-items: center; gap: 14px; line-height: 1.35 }
 .recap { font-size: 1.05rem; font-weight: 700 }
 .forecast { color: var(--muted-foreground) }
 
@@ -33,6 +33,6 @@
 
 @media (width < 700px) {
   .controls { grid-template-columns: 1fr 1fr; padding: 10px }
-  .news { grid-column: 1 / -1; order: 1; min-height: 4.5em; align-content: start }
+  .news { grid-column: 1 / -1; order: 1; min-height: 4.5em; align-items: start; justify-content: space-between }
   .move { height: 68px }
 }

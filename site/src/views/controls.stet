@@ -5,11 +5,12 @@ import ../words
 
 pub view Controls() {
   <section class="controls" aria-label="Your move">
-    <div class="news" role="status">
-      <p class="recap">{words.recap(game.day, game.now)}</p>
-      if words.false_alarm(game.day, game.now) is some(search) { <p class="search">{search}</p> }
-      if game.can_move {
-        <p class="forecast">{words.forecast(game.day.ride.route, game.day.ride.legs.size)}</p>
+    <div class="news">
+      <div role="status"><News/></div>
+      if game.act != :waiting {
+        <button class="small" on.click={game.skip()}>
+          <Icon name={icons.fast_forward}/>"Skip"
+        </button>
       }
     </div>
     <MoveButton
@@ -25,6 +26,23 @@ pub view Controls() {
       on.choose={game.play(:stay)}
     />
   </section>
+}
+
+view News() {
+  live route = game.day.ride.route
+  live next_leg = game.now.number + 1
+
+  if game.act == :driving {
+    <p class="recap">{words.under_way(@route, @next_leg)}</p>
+  } else {
+    <p class="recap">{words.recap(game.day, game.now)}</p>
+  }
+
+  if game.act == :searching { <p>"Bag check!"</p> }
+  if words.false_alarm(game.day, game.now) is some(search) and game.can_move { <p>{search}</p> }
+  if game.can_move {
+    <p class="forecast">{words.forecast(@route, @next_leg)}</p>
+  }
 }
 
 view MoveButton(icon: icons.Drawing, label: Str, hint: Str, on.choose) {

@@ -14,13 +14,10 @@ pub view Plates() {
 view Plate(seat: Seat) {
   live passenger = game.day.passenger_in(seat)
   live is_suspect = conductor.likeliest(game.now.suspicion) == seat
-  live is_boarding = game.day.ride.legs.size == 1
 
   <li class="plate" class.mine={@passenger == :you} class.suspect={@is_suspect}>
     <h2>{@passenger.label}</h2>
-    <p class="deed">
-      if @is_boarding { "Just boarded" } else { {words.deed(game.now, seat)} }
-    </p>
+    <p class="deed">{words.deed(game.now, seat)}</p>
     <Gauge kind="smell" label="Smell" level={game.now.smell[seat]} most={120}/>
     <Gauge
       kind="suspicion"

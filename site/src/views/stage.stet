@@ -3,7 +3,8 @@ import browser
 import ../art/layout
 import ../art/pen { Pen }
 import ../art/picture
-import ../art/scene
+import ../art/film
+import ../art/scene { Scene }
 import ../game
 
 pub view Stage() {
@@ -16,8 +17,13 @@ fn animate(canvas: HTMLCanvasElement) {
   pen = canvas.get_context("2d") else return
   loop {
     clock = await Window.next_frame() / 1000.0
+    scene = film.frame(game.day, game.sightings, game.act, game.seconds_into_act())
     fit(canvas, pen)
-    picture.draw(pen, scene.waiting(game.day, game.now), clock)
+    if Window.matches_media("(prefers-reduced-motion: reduce)") {
+      picture.draw(pen, Scene { ..scene, traveled: 0.0 }, 0.0)
+    } else {
+      picture.draw(pen, scene, clock)
+    }
   }
 }
 

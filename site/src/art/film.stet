@@ -1,0 +1,151 @@
+// Plays out a leg. Each frame follows from the game and the time, so a leg can be skipped at any
+// point. Until the ride is over, the frames show only what's in the player's sightings.
+import ../rules/bags { Bag }
+import ../rules/day { Day }
+import ../rules/route { stop_names }
+import ../rules/seats { Seat, seats }
+import ../rules/sightings { Sighting }
+import ../rules/swaps { Move }
+import ./layout { card_y, searched_card_y, seat_x }
+import ./scene { Card, Figure, Scene }
+
+pub type Act = waiting | driving | searching
+
+pub const driving_time = 3.2s
+pub const searching_time = 3.2s
+
+// `time` is the seconds since the act began.
+pub fn frame(day: Day, sightings: [Sighting], act: Act, time: F64) -> Scene {
+  latest = sightings[sightings.size - 1]
+  match act {
+    :driving => driving(day, sightings[sightings.size - 2], latest.before_search(), time)
+    :searching => searching(day, latest, time)
+    :waiting => if day.is_riding() { scene.waiting(day, latest) } else { ending(day, latest, time) }
+  }
+}
+
+// This eases from 0 to 1 between two times.
+fn ramp(time: F64, from: F64, to: F64) -> F64 {
+  part = ((time - from) / (to - from)).clamp(0.0, 1.0)
+  part * part * (3.0 - 2.0 * part)
+}
+
+fn mix(from: F64, to: F64, part: F64) -> F64 { from + (to - from) * part }
+
+// The windows open and the smell drifts first, and then the bags change hands.
+fn driving(day: Day, before: Sighting, after: Sighting, time: F64) -> Scene {
+  (start, end) = (scene.waiting(day, before), scene.waiting(day, after))
+  var now = if time < 2.4 { start } else { end }
+  now.sign = "Next: {stop_names[after.number]}"
+  now.traveled = mix(start.traveled, end.traveled, ramp(time, 0.0, 3.2))
+  if after.is_dark { now.darkness = ramp(time, 0.0, 0.3) - ramp(time, 2.8, 3.1) }
+  now.conductor.x = mix(start.conductor.x, end.conductor.x, ramp(time, 2.2, 3.2))
+  for seat in seats {
+    now.figures[seat].smell =
+      mix(start.figures[seat].smell, end.figures[seat].smell, ramp(time, 0.4, 1.4))
+    if 0.2 < time < 3.0 { act_out(edit now.figures[seat], after, seat, time) }
+    if after.partners[seat] != seat {
+      now.cards[seat] = passed(start.cards[after.partners[seat]], end.cards[seat], time)
+    }
+  }
+
+  now
+}
+
+fn act_out(edit figure: Figure, seen: Sighting, seat: Seat, time: F64) {
+  is_talking = 1.4 < time < 2.8
+  partner = seen.partners[seat]
+  match seen.moves[seat] {
+    some(:stay) => {
+      figure.pose = :clinging
+      if is_talking and seen.moves.has(some(Move.swap(seat))) { figure.says = "Mine!" }
+    }
+    some(:window) => {
+      figure.pose = :airing
+      figure.window = ramp(time, 0.2, 0.6) - ramp(time, 2.6, 3.0)
+    }
+    some(:swap(target)) => {
+      stretch = ramp(time, 0.8, 1.4) - ramp(time, 1.6, 2.4)
+      figure.gaze = F64(target - seat).sign()
+      figure.mood = if partner != target and time > 1.6 { :glum } else { :sly }
+      if stretch > 0.0 {
+        figure.pose = :reaching(
+          mix(seat_x(seat), seat_x(target), stretch) + figure.gaze * mix(39.0, -39.0, stretch)
+        )
+      }
+    }
+    none => return
+  }
+
+  if is_talking and partner != seat and seen.moves[seat] != :swap(partner) {
+    figure.mood = :alarmed
+    figure.says = "Hey!"
+  }
+}
+
+// A card is turned face down, crosses the bus, and is turned up if it has come to the player. The
+// two cards in a swap pass above and below each other.
+fn passed(from: Card, to: Card, time: F64) -> Card {
+  part = ramp(time, 1.6, 2.4)
+  arc = 4.0 * part * (1.0 - part)
+  Card {
+    x: mix(from.x, to.x, part),
+    y: card_y + arc * if to.x > from.x { -80.0 } else { 36.0 },
+    tilt: 0.3 * arc * (to.x - from.x).sign(),
+    bag: if part < 1.0 { from.bag } else { to.bag },
+    face_up: from.face_up * (1.0 - ramp(time, 1.3, 1.6)) + to.face_up * ramp(time, 2.4, 2.8),
+  }
+}
+
+// The conductor takes the suspect's card, makes everyone wait, and turns it over.
+fn searching(day: Day, seen: Sighting, time: F64) -> Scene {
+  seat = seen.searched else panic("only a check has a search")
+  bag = seen.bag_in(seat)
+  var now = scene.waiting(day, seen.before_search())
+  handed_back = if bag == :durian { 0.0 } else { ramp(time, 2.8, 3.2) }
+  taken = ramp(time, 0.5, 1.0) - handed_back
+
+  edit card = now.cards[seat]
+  card.x = mix(card.x, now.conductor.x, taken)
+  card.y = mix(card_y, searched_card_y, taken)
+  card.face_up = max(card.face_up, ramp(time, 1.6, 1.9) - handed_back)
+  if time > 1.75 { card.bag = bag }
+
+  now.conductor.is_holding_card = taken > 0.95
+  now.conductor.says = if time < 1.9 { "Bag check!" } else { verdict(bag) }
+  now.figures[seat].mood = if time < 1.9 or bag == :durian { :alarmed } else { :sly }
+  now
+}
+
+fn verdict(bag: Bag) -> Text {
+  if bag == :durian { "Aha! Confiscated!" } else { "Hmph. Only {bag.label}." }
+}
+
+// Every card is turned up, and the durian is held high by whoever ended up with it.
+fn ending(day: Day, seen: Sighting, time: F64) -> Scene {
+  var now = scene.waiting(day, seen)
+  for seat in seats {
+    edit card = now.cards[seat]
+    card.bag = day.ride.latest().deal.bags[seat]
+    card.face_up = max(card.face_up, ramp(time, 0.0, 0.4))
+  }
+
+  match day.ride.fate() {
+    :confiscated(seat) => {
+      now.cards[seat] = Card { x: now.conductor.x, y: searched_card_y, bag: :durian, face_up: 1.0 }
+      now.conductor.is_holding_card = true
+      now.conductor.says = verdict(:durian)
+      now.figures[seat].mood = :glum
+    }
+    :carried_off(seat) => {
+      now.cards[seat].y = mix(card_y, 150.0, ramp(time, 0.3, 0.8))
+      for other in seats { now.figures[other].gaze = F64(seat - other).clamp(-1.0, 1.0) }
+      now.figures[seat].mood = :joyful
+      now.figures[seat].pose = :cheering
+      now.has_confetti = day.passenger_in(seat) == :you
+    }
+    :aboard => panic("the ride isn't over")
+  }
+
+  now
+}

@@ -1,0 +1,43 @@
+import ../rules/day { staged }
+import ../rules/swaps { Moves }
+
+fn frame_of(day: Day, act: Act, time: F64) -> Scene { frame(day, day.seen_by(:you), act, time) }
+
+const airing: Moves = [:stay, :stay, :window, :stay, :stay]
+
+test "two cards cross, and the player's new one is turned up only once it has arrived" {
+  day = staged([], [[:stay, :stay, :swap(4), :stay, :window]])
+  halfway = frame_of(day, :driving, 2.0).cards
+  expect halfway[2].x.is_near(710.0, 0.01) and halfway[4].x.is_near(710.0, 0.01)
+  expect halfway[2].bag is none and halfway[4].bag == some(Bag.durian)
+  expect frame_of(day, :driving, 3.2).cards == frame_of(day, :waiting, 0.0).cards
+  expect frame_of(day, :waiting, 0.0).cards[2] == Card { x: 550.0, bag: :mangosteens, face_up: 1.0 }
+}
+
+test "a swap in a tunnel looks just like two passengers staying put" (tenths: u8) {
+  time = F64(tenths % 33) / 10.0
+  swapping = staged([1], [[:swap(1), :swap(0), :stay, :stay, :stay]])
+  expect frame_of(swapping, :driving, time) == frame_of(staged([1], [[:stay; 5]]), :driving, time)
+}
+
+test "only an opened window opens, and only a tunnel is dark" {
+  lit = frame_of(staged([], [airing]), :driving, 1.5)
+  expect lit.figures.map(figure => figure.window) == [0.0, 0.0, 1.0, 0.0, 0.0]
+  expect lit.darkness == 0.0 and frame_of(staged([1], [airing]), :driving, 1.5).darkness == 1.0
+}
+
+test "a searched bag is a secret until the conductor turns it over" {
+  day = staged([], [airing, airing, airing])
+  expect frame_of(day, :driving, 3.1).cards[3].bag is none
+  expect frame_of(day, :searching, 1.5).cards[3].bag is none
+  expect frame_of(day, :searching, 2.2).cards[3].face_up == 1.0
+  expect frame_of(day, :searching, 2.2).conductor.says == "Hmph. Only buns."
+}
+
+test "every card is shown at the end, and there's confetti only for the player's own getaway" {
+  won = frame_of(staged([], [airing; 6]), :waiting, 1.0)
+  expect won.cards.filter_map(card => card.bag) == [:leeks, :bananas, :durian, :buns, :mangosteens]
+  expect won.cards.all(card => card.face_up == 1.0) and won.has_confetti
+  caught = frame_of(staged([], [[:stay, :stay, :stay, :window, :stay]; 3]), :waiting, 1.0)
+  expect caught.cards[2].x == caught.conductor.x and not caught.has_confetti
+}
