@@ -33,10 +33,15 @@ html, body { background: var(--paper) }
 .masthead em { color: light-dark(#5f8408, #c6f03c) }
 .ride-number { margin-inline-end: auto; color: var(--muted-foreground); font-weight: 600; white-space: nowrap }
 
+aside { display: grid; align-content: start; gap: 10px }
+.panel { padding: 10px 14px; border: 1px solid var(--edge); border-radius: 16px; background: var(--panel) }
+.panel > h2 { font-size: 1rem; font-weight: 800 }
+
 button[aria-disabled="true"] { opacity: 0.5; cursor: default }
 
 @media (width < 1000px) {
   .page { grid-template-columns: minmax(0, 1fr) }
+  aside { grid-template-columns: repeat(auto-fit, minmax(280px, 1fr)); align-items: start }
 }
 
 @media (width < 700px) {

@@ -1,8 +1,10 @@
 import ./game
 import ./rules/day { ride_count }
 import ./views/controls { Controls }
+import ./views/outcome { Outcome }
 import ./views/plates { Plates }
 import ./views/stage { Stage }
+import ./views/standings { Standings }
 
 view Page() {
   <div class="page">
@@ -13,7 +15,8 @@ view Page() {
     <main>
       <Stage/>
       <Plates/>
-      <Controls/>
+      if game.is_ride_over { <Outcome/> } else { <Controls/> }
     </main>
+    <aside><Standings/></aside>
   </div>
 }

@@ -14,7 +14,7 @@ var act_began = Clock.monotonic()
 pub live sightings = @day.seen_by(:you)
 
 pub live seen = match @act {
-  :waiting => @sightings
+  :waiting | :dealing => @sightings
   :driving => @sightings[..@sightings.size - 1]
   :searching => @sightings[..@sightings.size - 1] + [@day.latest_sighting().before_search()]
 }
@@ -22,6 +22,11 @@ pub live seen = match @act {
 pub live now = @seen[@seen.size - 1]
 
 pub live can_move = @act == :waiting and @day.is_riding()
+
+pub live is_acting_out = @act is :driving | :searching
+pub live is_ride_over = @act == :waiting and not @day.is_riding()
+
+pub live standings = if @is_ride_over { @day.standings() } else { @day.standings_before_ride() }
 
 pub fn seconds_into_act() -> F64 { F64((Clock.monotonic() - @act_began).ms()) / 1000.0 }
 
@@ -31,8 +36,29 @@ pub fn play(move: Move) {
   act_out_leg()
 }
 
+pub fn next_ride() {
+  if not @is_ride_over or @day.is_over() { return }
+  @day.board_next()
+  deal()
+}
+
+pub fn new_day() {
+  @day = Day(Random.below(seed_count))
+  deal()
+}
+
 pub fn skip() {
   act_out_leg.stop()
+  begin(:waiting)
+}
+
+// No move can be made during the deal, so a double click on "Next ride" doesn't make one.
+action deal() {
+  restart if running
+
+  act_out_leg.stop()
+  begin(:dealing)
+  await sleep(film.dealing_time)
   begin(:waiting)
 }
 

@@ -1,6 +1,7 @@
 // The sentences that tell the player what has happened, and what's coming.
 import ./rules/bags { Bag }
-import ./rules/day { Day }
+import ./rules/day { Day, Standing }
+import ./rules/hauls { Haul }
 import ./rules/route { Route, ends_in_check, leg_count, stop_names }
 import ./rules/seats { Seat, seats }
 import ./rules/sightings { Sighting }
@@ -80,6 +81,58 @@ pub fn forecast(route: Route, leg: Int) -> Text {
   }
 
   if route.is_dark(leg) { "Tunnel ahead: swaps won’t be seen. {check}" } else { check }
+}
+
+// How the ride ended.
+pub fn headline(day: Day) -> Text {
+  me = day.seat_of(:you)
+  match day.ride.fate() {
+    :carried_off(seat) if seat == me => "You got off with the durian!"
+    :carried_off(seat) => "{name(day, seat)} got off with the durian."
+    :confiscated(seat) if seat == me => "You were caught with the durian!"
+    :confiscated(seat) => "{name(day, seat)} was caught with the durian."
+    :aboard => "The durian is still aboard."
+  }
+}
+
+// What the ride's ending won or cost.
+pub fn reckoning(day: Day) -> Text {
+  me = day.seat_of(:you)
+  takings = "You keep {priced(day.ride.latest().deal.bags[me])}."
+  match day.ride.fate() {
+    :carried_off(seat) if seat == me =>
+      "That’s ${Bag.durian.worth}, and no conductor can take it back."
+    :confiscated(seat) => {
+      lost = day.haul_before_ride(day.passenger_in(seat)).shopping
+      fine = if lost == 0 {
+        "There was no other shopping to lose."
+      } else {
+        "That costs ${lost} of other shopping."
+      }
+
+      if seat == me { fine } else { "{fine} {takings}" }
+    }
+    else => takings
+  }
+}
+
+pub fn day_headline(standings: [Standing]) -> Text {
+  winners: List<Text> =
+    standings.filter(standing => standing.place == 1).map(it => it.passenger.label)
+  match winners {
+    ["You"] => "You win the day!"
+    [winner] => "{winner} wins the day"
+    else => "{listed(winners)} share the day"
+  }
+}
+
+pub fn belongings(haul: Haul) -> Text {
+  shopping = "${haul.shopping} of shopping"
+  if haul.durians == 0 {
+    shopping
+  } else {
+    "{shopping} + {haul.durians.with_noun("durian", "durians")}"
+  }
 }
 
 pub fn listed(names: [Text]) -> Text {

@@ -53,3 +53,26 @@ test "the forecast counts down to each check, and warns of a tunnel" {
     "Tunnel ahead: swaps won’t be seen. Last stop next: one more bag check, then everyone gets off.",
   ]
 }
+
+test "an ending names who had the durian, and what the player gets" {
+  airing: Moves = [:stay, :stay, :window, :stay, :stay]
+  dumping: Moves = [:window, :stay, :swap(0), :window, :stay]
+  caught = staged(
+    [],
+    [airing, airing, airing, [:stay; 5], [:stay, :stay, :stay, :window, :window], dumping],
+  )
+  expect headline(caught) == "Siti was caught with the durian."
+  expect reckoning(caught) == "That costs $4 of other shopping. You keep the leeks ($1)."
+
+  escaped = staged([6], [airing, airing, airing, airing, airing, dumping])
+  expect headline(escaped) == "Siti got off with the durian."
+  expect reckoning(escaped) == "You keep the leeks ($1)."
+}
+
+test "a day can be won or shared" {
+  first = Standing { passenger: :you, place: 1, haul: Haul {} }
+  rival = Standing { passenger: :tan, place: 1, haul: Haul {} }
+  expect day_headline([first, Standing { ..rival, place: 2 }]) == "You win the day!"
+  expect day_headline([rival, Standing { ..first, place: 2 }]) == "Mr Tan wins the day"
+  expect day_headline([first, rival]) == "You and Mr Tan share the day"
+}

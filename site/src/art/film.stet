@@ -9,8 +9,9 @@ import ../rules/swaps { Move }
 import ./layout { card_y, searched_card_y, seat_x }
 import ./scene { Card, Figure, Scene }
 
-pub type Act = waiting | driving | searching
+pub type Act = waiting | dealing | driving | searching
 
+pub const dealing_time = 1.2s
 pub const driving_time = 3.2s
 pub const searching_time = 3.2s
 
@@ -18,6 +19,7 @@ pub const searching_time = 3.2s
 pub fn frame(day: Day, sightings: [Sighting], act: Act, time: F64) -> Scene {
   latest = sightings[sightings.size - 1]
   match act {
+    :dealing => dealing(day, latest, time)
     :driving => driving(day, sightings[sightings.size - 2], latest.before_search(), time)
     :searching => searching(day, latest, time)
     :waiting => if day.is_riding() { scene.waiting(day, latest) } else { ending(day, latest, time) }
@@ -31,6 +33,22 @@ fn ramp(time: F64, from: F64, to: F64) -> F64 {
 }
 
 fn mix(from: F64, to: F64, part: F64) -> F64 { from + (to - from) * part }
+
+// The cards fly in from the back door, one after another, and the smell follows them.
+fn dealing(day: Day, seen: Sighting, time: F64) -> Scene {
+  var now = scene.waiting(day, seen)
+  for seat in seats {
+    flight = ramp(time, 0.1 * F64(seat), 0.1 * F64(seat) + 0.45)
+    edit card = now.cards[seat]
+    card.x = mix(layout.width + 60.0, card.x, flight)
+    card.tilt = 3.0 * (1.0 - flight)
+    card.face_up *= ramp(time, 0.85, 1.2)
+    if time < 1.0 { card.bag = none }
+    now.figures[seat].smell *= ramp(time, 0.6, 1.2)
+  }
+
+  now
+}
 
 // The windows open and the smell drifts first, and then the bags change hands.
 fn driving(day: Day, before: Sighting, after: Sighting, time: F64) -> Scene {

@@ -107,13 +107,18 @@ pub fn Day.haul_of(self, passenger: Passenger) -> Haul {
   @haul_before_ride(passenger).after(@ride.fate(), seat, @ride.latest().deal.bags[seat])
 }
 
-// The richest comes first. Passengers who tie share a place.
 pub fn Day.standings(self) -> List<Standing> {
-  totals = Passenger.all.map(passenger => @haul_of(passenger).total())
-  Passenger.all
-    .map(passenger => {
-      haul = @haul_of(passenger)
-      Standing { passenger, place: 1 + totals.count(total => total > haul.total()), haul }
-    })
-    .sorted_by(standing => standing.place)
+  ranked(arrays.map(Passenger.all, passenger => @haul_of(passenger)))
+}
+
+pub fn Day.standings_before_ride(self) -> List<Standing> { ranked(@earlier) }
+
+// The richest comes first. Passengers who tie share a place.
+fn ranked(hauls: [Haul; seat_count]) -> List<Standing> {
+  standings = Passenger.all.map(passenger => {
+    haul = hauls[Int(passenger)]
+    Standing { passenger, place: 1 + hauls.count(other => other.total() > haul.total()), haul }
+  })
+
+  standings.sorted_by(standing => standing.place)
 }

@@ -6,9 +6,6 @@
   min-height: 104px;
   margin-top: 10px;
   padding: 10px 10px 10px 18px;
-  border: 1px solid var(--edge);
-  border-radius: 16px;
-  background: var(--panel);
 }
 
 .news { display: flex; align-items: center; gap: 14px; line-height: 1.35 }

@@ -4,10 +4,10 @@ import ../game
 import ../words
 
 pub view Controls() {
-  <section class="controls" aria-label="Your move">
+  <section class="panel controls" aria-label="Your move">
     <div class="news">
       <div role="status"><News/></div>
-      if game.act != :waiting {
+      if game.is_acting_out {
         <button class="small" on.click={game.skip()}>
           <Icon name={icons.fast_forward}/>"Skip"
         </button>
@@ -40,7 +40,7 @@ view News() {
 
   if game.act == :searching { <p>"Bag check!"</p> }
   if words.false_alarm(game.day, game.now) is some(search) and game.can_move { <p>{search}</p> }
-  if game.can_move {
+  if not game.is_acting_out {
     <p class="forecast">{words.forecast(@route, @next_leg)}</p>
   }
 }

@@ -1,0 +1,24 @@
+.outcome {
+  display: flex;
+  flex-wrap: wrap;
+  align-items: center;
+  justify-content: space-between;
+  gap: 10px;
+  min-height: 104px;
+  margin-top: 10px;
+  padding-inline: 18px;
+}
+
+.won { border-color: var(--gold); background: var(--gold-wash) }
+.lost { border-color: var(--alarm) }
+.lost h2 { color: var(--alarm) }
+h2 { font-size: 1.35rem; font-weight: 800 }
+.onward { height: 56px; padding-inline: 26px; font-size: 1.05rem; font-weight: 700 }
+
+.results { width: 26rem; background: var(--panel) }
+.results h2 { margin-bottom: 12px; font-size: 1.6rem; text-align: center }
+footer { display: flex; flex-wrap: wrap; justify-content: center; gap: 8px; margin-top: 16px }
+
+@media (width < 700px) {
+  .onward { width: 100% }
+}

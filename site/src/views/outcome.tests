@@ -1,0 +1,68 @@
+import test_tabs { BrowserTab, css, role, wait }
+import ../app { make_move, open_day }
+
+with test_tabs
+
+fn totals(tab: BrowserTab) -> List<Text> { tab.texts(css("aside .ranking b")) }
+
+test "being caught costs the player's shopping, and the others keep their bags" {
+  tab = open_day(10)
+  make_move(tab, "Stay put")
+  make_move(tab, "Stay put")
+  tab.click("Stay put")
+  wait(6s)
+  expect tab.is_visible("Bag check!") and totals(tab) == ["$4", "$4", "$4", "$4", "$4"]
+  wait(1s)
+  expect tab.is_visible("You were caught with the durian!")
+  expect tab.is_visible("That costs $4 of other shopping.")
+
+  // Mr Tan swapped his leeks for Siti's buns in the tunnel.
+  expect tab.texts(css(".who")) == ["Auntie Mei", "Mr Tan", "Uncle Raj", "Siti", "You"]
+  expect totals(tab) == ["$9", "$7", "$6", "$5", "$0"]
+
+  tab.click("Swap with Siti")
+  expect tab.is_visible("Next ride") and not tab.is_visible("Skip")
+}
+
+test "getting off with the durian wins $15" {
+  tab = open_day(23)
+  for _ in 0..6 { make_move(tab, "Swap with Auntie Mei") }
+  expect tab.is_visible("You got off with the durian!")
+  expect tab.texts(css(".ranking .mine :is(.place, small, b)"))
+    == ["1", "$4 of shopping + 1 durian", "$19"]
+}
+
+test "the next ride moves everyone back a seat, and a double click makes no move in it" {
+  tab = open_day(10)
+  for _ in 0..3 { make_move(tab, "Stay put") }
+  tab.click("Next ride")
+  tab.click("Stay put")
+  wait(5s)
+  expect tab.is_visible("Ride 2 of 5") and tab.count(css(".deed", text: "Just boarded")) == 5
+  expect tab.texts(css(".plate h2")) == ["Uncle Raj", "Siti", "Mr Tan", "You", "Auntie Mei"]
+  expect totals(tab) == ["$9", "$7", "$6", "$5", "$0"]
+}
+
+// Opens the window at every stop.
+pub fn finish_day(tab: BrowserTab) {
+  while not tab.is_visible("Final results") {
+    if tab.is_visible("Next ride") {
+      tab.click("Next ride")
+      wait(1300ms)
+    } else {
+      make_move(tab, "Open window")
+    }
+  }
+}
+
+test "five rides lead to the results, and then to a new day" {
+  set_time_limit(120s)
+  tab = open_day(10)
+  finish_day(tab)
+  expect tab.is_visible("Ride 5 of 5")
+  tab.click("Final results")
+  expect tab.texts(css("dialog .ranking b")) == totals(tab)
+  tab.click("Play another day")
+  expect tab.is_visible("Ride 1 of 5") and not tab.is_visible(role(:dialog))
+  expect totals(tab) == ["$4", "$4", "$4", "$4", "$4"]
+}

@@ -1,0 +1,23 @@
+// Who has the most so far.
+import ../game
+import ../words
+
+pub view Standings() {
+  <section class="panel">
+    <h2>"The day’s haul"</h2>
+    <Ranking/>
+  </section>
+}
+
+pub view Ranking() {
+  <ol class="ranking">
+    for standing in game.standings {
+      <li class.mine={standing.passenger == :you}>
+        <span class="place">"{standing.place}"</span>
+        <span class="who">{standing.passenger.label}</span>
+        <small>{words.belongings(standing.haul)}</small>
+        <b>"${standing.haul.total()}"</b>
+      </li>
+    }
+  </ol>
+}
