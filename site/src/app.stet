@@ -5,6 +5,7 @@ import ./views/outcome { Outcome }
 import ./views/plates { Plates }
 import ./views/stage { Stage }
 import ./views/standings { Standings }
+import ./views/trail { Trail }
 
 view Page() {
   <div class="page">
@@ -17,6 +18,9 @@ view Page() {
       <Plates/>
       if game.is_ride_over { <Outcome/> } else { <Controls/> }
     </main>
-    <aside><Standings/></aside>
+    <aside>
+      <Trail/>
+      <Standings/>
+    </aside>
   </div>
 }
