@@ -1,16 +1,27 @@
 // The game that's being played. A move changes the day at once, and is then acted out. So the views
 // read `seen` and `now`, which hold back whatever the player hasn't been shown yet.
 import router
+import storage
 import ./art/film { Act }
-import ./rules/day { Day }
+import ./rules/journal { Journal, Step }
 import ./rules/swaps { Move }
 
 const seed_count = 1_000_000
 
-pub var day = Day(router.query("day")?.to_int() else Random.below(seed_count))
+// Another tab's moves are followed, so two tabs never play the same day in two ways.
+live saved = storage.slot("journal", Journal { seed: 0 }, on.outside_change: follow_other_tab())
+live best = storage.slot("best-haul", 0)
+
+var journal = match linked_seed() {
+  some(seed) => Journal { seed }
+  none => @saved.found else Journal { seed: Random.below(seed_count) }
+}
+
 pub var act = Act.waiting
 var act_began = Clock.monotonic()
 
+pub live day = @journal.replay()
+pub live best_haul = @best.value
 pub live sightings = @day.seen_by(:you)
 
 pub live seen = match @act {
@@ -28,22 +39,46 @@ pub live is_ride_over = @act == :waiting and not @day.is_riding()
 
 pub live standings = if @is_ride_over { @day.standings() } else { @day.standings_before_ride() }
 
+// A link can name the day to play.
+fn linked_seed() -> Int? { router.query("day")?.to_int() }
+
+// The link is taken out of the address, or a reload would start its day again.
+task keep_first_day {
+  @saved.set(@journal)
+  if linked_seed() is not none { router.replace("/") }
+}
+
+fn follow_other_tab() {
+  @journal = @saved.found else return
+  skip()
+}
+
+fn record(step: Step) {
+  @journal.steps.push(step)
+  @saved.set(@journal)
+  if @day.is_over() {
+    total = @day.haul_of(:you).total()
+    @best.change(it => it = max(it, total))
+  }
+}
+
 pub fn seconds_into_act() -> F64 { F64((Clock.monotonic() - @act_began).ms()) / 1000.0 }
 
 pub fn play(move: Move) {
   if not @can_move { return }
-  @day.play(move)
+  record(:play(move))
   act_out_leg()
 }
 
 pub fn next_ride() {
   if not @is_ride_over or @day.is_over() { return }
-  @day.board_next()
+  record(:board_next)
   deal()
 }
 
 pub fn new_day() {
-  @day = Day(Random.below(seed_count))
+  @journal = Journal { seed: Random.below(seed_count) }
+  @saved.set(@journal)
   deal()
 }
 

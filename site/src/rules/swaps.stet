@@ -1,8 +1,10 @@
 // What a passenger can do at a stop, and who ends up swapping when all five do it at once.
 import arrays
+import json { Json }
 import ./seats { Seat, distance, seat_count, seats }
 
 pub type Move = stay | window | swap(Seat)
+pub Move is Json
 
 pub type Moves = [Move; seat_count]
 

@@ -1,4 +1,5 @@
 // How the ride ended, and after the last ride, how the day did.
+import browser
 import icons { Icon }
 import widgets/dialog
 import ../game
@@ -33,11 +34,29 @@ pub view Outcome() {
 }
 
 view Results(on.close) {
+  var was_copied: Bool? = none
+  live link = "?day={game.day.seed}"
+
+  fn copy_link() {
+    (page, _) = window.location.href.cut('#')
+    (site, _) = page.cut('?')
+    @was_copied = await Clipboard.write(site + @link)
+  }
+
   <dialog.Dialog class="results" aria-label="Final results" on.close={on.close()}>
     <h2>{words.day_headline(game.standings)}</h2>
     <Ranking/>
+    <p class="note">"Your best day so far is ${game.best_haul}."</p>
     <footer>
+      <button on.click={await copy_link()}><Icon name={icons.link}/>"Challenge a friend"</button>
       <button class="primary" autofocus on.click={game.new_day()}>"Play another day"</button>
     </footer>
+    <p class="note" role="status">
+      match @was_copied {
+        some(true) => "Link copied. It deals the same bags on the same roads."
+        some(false) => "That couldn’t be copied. Add {@link} to this page’s address instead."
+        none => ""
+      }
+    </p>
   </dialog.Dialog>
 }

@@ -62,6 +62,11 @@ test "five rides lead to the results, and then to a new day" {
   expect tab.is_visible("Ride 5 of 5")
   tab.click("Final results")
   expect tab.texts(css("dialog .ranking b")) == totals(tab)
+  mine = tab.texts(css("dialog .mine b")).join("")
+  expect tab.is_visible("Your best day so far is {mine}.")
+  tab.click("Challenge a friend")
+  expect tab.is_visible("Link copied. It deals the same bags on the same roads.")
+  expect (tab.copied() else "").ends_with("/?day=10")
   tab.click("Play another day")
   expect tab.is_visible("Ride 1 of 5") and not tab.is_visible(role(:dialog))
   expect totals(tab) == ["$4", "$4", "$4", "$4", "$4"]

@@ -1,0 +1,48 @@
+import test_tabs { BrowserTab, css, open_blank_tab, open_tab, wait }
+import ./app { make_move, open_day }
+import ./views/outcome { finish_day }
+
+with test_tabs
+
+fn smells(tab: BrowserTab) -> List<Text> { tab.texts(css(".smell b")) }
+
+test "a reload carries on, and can't take back a move that's still being acted out" {
+  tab = open_day(10)
+  tab.click("Open window")
+  tab.reload()
+  expect tab.is_visible("Mr Tan took your bag, and left you the leeks ($1).")
+}
+
+test "a second tab follows the first, even in the middle of its own leg" {
+  first = open_day(10)
+  first.click("Stay put")
+  second = open_tab("/")
+  expect smells(second) == ["0", "66", "84", "18", "0"]
+  make_move(second, "Stay put")
+  wait(100ms)
+  expect smells(first) == ["0", "24", "104", "86", "1"]
+}
+
+test "a link or a save that makes no sense starts a new day" {
+  tab = open_blank_tab()
+  tab.store(:local, "journal", `{"seed":10,"steps":[{"play":{"swap":9}}]}`)
+  tab.visit("/?day=tuesday")
+  expect tab.count(css(".deed", text: "Just boarded")) == 5
+}
+
+test "the game goes on when nothing can be saved" {
+  tab = open_day(10)
+  tab.set_storage_full(true)
+  make_move(tab, "Stay put")
+  make_move(tab, "Stay put")
+  expect smells(tab) == ["0", "24", "104", "86", "1"]
+}
+
+test "a poorer day doesn't replace the best one" {
+  set_time_limit(120s)
+  tab = open_day(10)
+  tab.store(:local, "best-haul", "70")
+  finish_day(tab)
+  tab.click("Final results")
+  expect tab.is_visible("Your best day so far is $70.")
+}
