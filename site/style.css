@@ -12,7 +12,6 @@
   --alarm: light-dark(#c23a25, #ff8e78);
   --gold: #ffc63d;
   --gold-wash: light-dark(#fff1c4, #453f20);
-  --night: #232038;
 }
 
 html, body { background: var(--paper) }
@@ -28,11 +27,6 @@ html, body { background: var(--paper) }
   padding: 10px 16px 16px;
 }
 
-.masthead { grid-column: 1 / -1; display: flex; align-items: center; gap: 4px 14px }
-.masthead h1 { font-size: 1.65rem; font-weight: 800; white-space: nowrap }
-.masthead em { color: light-dark(#5f8408, #c6f03c) }
-.ride-number { margin-inline-end: auto; color: var(--muted-foreground); font-weight: 600; white-space: nowrap }
-
 aside { display: grid; align-content: start; gap: 10px }
 .panel { padding: 10px 14px; border: 1px solid var(--edge); border-radius: 16px; background: var(--panel) }
 .panel > h2 { font-size: 1rem; font-weight: 800 }
@@ -46,7 +40,4 @@ button[aria-disabled="true"] { opacity: 0.5; cursor: default }
 
 @media (width < 700px) {
   .page { padding: 8px 8px 16px }
-  .masthead { gap: 2px 8px }
-  .masthead h1 { font-size: 1.1rem }
-  .ride-number { font-size: 0.75rem }
 }

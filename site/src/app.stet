@@ -1,6 +1,9 @@
+import widgets/dialog
+import widgets/tooltips
 import ./game
-import ./rules/day { ride_count }
+import ./keys
 import ./views/controls { Controls }
+import ./views/masthead { Masthead }
 import ./views/outcome { Outcome }
 import ./views/plates { Plates }
 import ./views/stage { Stage }
@@ -8,11 +11,8 @@ import ./views/standings { Standings }
 import ./views/trail { Trail }
 
 view Page() {
-  <div class="page">
-    <header class="masthead">
-      <h1>"Whose Bag " <em>"Smells"</em></h1>
-      <p class="ride-number">"Ride {game.day.ride_number} of {ride_count}"</p>
-    </header>
+  <div class="page" on.keydown={keys.press(event)}>
+    <Masthead/>
     <main>
       <Stage/>
       <Plates/>
@@ -22,5 +22,7 @@ view Page() {
       <Trail/>
       <Standings/>
     </aside>
+    <dialog.ConfirmDialog/>
+    <tooltips.Tooltips/>
   </div>
 }

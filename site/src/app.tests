@@ -21,7 +21,11 @@ test "the first screen shows the player's bag, the first whiff and what's ahead"
   expect tab.texts(css(".plate h2")) == ["Siti", "Mr Tan", "You", "Auntie Mei", "Uncle Raj"]
   expect tab.texts(css(".smell b")) == ["0", "0", "48", "48", "0"]
   expect tab.texts(css(".suspect h2")) == ["Auntie Mei"]
-  expect tab.texts(css(".news p")) == ["You board with the durian ($15).", "Bag check in 3 stops."]
+  expect tab.texts(css(".news p")) == [
+    "You board with the durian ($15).",
+    "Staying put stops thieves, but only a window hides the smell.",
+    "Bag check in 3 stops.",
+  ]
 }
 
 test "staying put keeps the durian, and the smell and suspicion build up" {

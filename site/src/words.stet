@@ -83,6 +83,18 @@ pub fn forecast(route: Route, leg: Int) -> Text {
   if route.is_dark(leg) { "Tunnel ahead: swaps won’t be seen. {check}" } else { check }
 }
 
+// Advice for the first two stops of the day.
+pub fn tip(day: Day, seen: Sighting) -> Text? {
+  if day.ride_number > 1 or seen.number > 1 { return none }
+  if seen.bag_in(day.seat_of(:you)) == :durian {
+    "Staying put stops thieves, but only a window hides the smell."
+  } else if seen.number == 0 {
+    "Follow your nose, and swap with someone who smells."
+  } else {
+    "The smell shows where the durian was before the last swaps."
+  }
+}
+
 // How the ride ended.
 pub fn headline(day: Day) -> Text {
   me = day.seat_of(:you)

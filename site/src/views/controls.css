@@ -11,6 +11,7 @@
 .news { display: flex; align-items: center; gap: 14px; line-height: 1.35 }
 .recap { font-size: 1.05rem; font-weight: 700 }
 .forecast { color: var(--muted-foreground) }
+.urgent { color: var(--alarm); font-weight: 700 }
 
 .move {
   flex-direction: column;

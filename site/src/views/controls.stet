@@ -1,6 +1,7 @@
 // What has just happened, what's ahead, and the two moves that aren't swaps.
 import icons { Icon }
 import ../game
+import ../rules/route { ends_in_check }
 import ../words
 
 pub view Controls() {
@@ -41,7 +42,10 @@ view News() {
   if game.act == :searching { <p>"Bag check!"</p> }
   if words.false_alarm(game.day, game.now) is some(search) and game.can_move { <p>{search}</p> }
   if not game.is_acting_out {
-    <p class="forecast">{words.forecast(@route, @next_leg)}</p>
+    if words.tip(game.day, game.now) is some(tip) { <p class="tip">{tip}</p> }
+    <p class="forecast" class.urgent={ends_in_check(@next_leg) or @route.is_dark(@next_leg)}>
+      {words.forecast(@route, @next_leg)}
+    </p>
   }
 }
 

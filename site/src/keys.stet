@@ -1,0 +1,32 @@
+// The keyboard.
+import widgets/shortcuts { Command }
+import ./game
+import ./rules/seats { seats }
+import ./rules/swaps { Move }
+
+pub type Order = play(Move) | skip
+
+// The number keys go by seat, from the front.
+live swaps = seats.filter(seat => seat != game.day.seat_of(:you)).map(seat => Command {
+  id: Order.play(:swap(seat)),
+  label: "Swap with {game.day.passenger_in(seat).label}",
+  keys: "{seat + 1}",
+})
+
+pub live commands: List<Command<Order>> = @swaps + [
+  Command { id: Order.play(:window), label: "Open window", keys: "w" },
+  Command { id: Order.play(:stay), label: "Stay put", keys: "s" },
+  Command { id: Order.skip, label: "Skip to the next stop", keys: "escape" },
+]
+
+var listener = shortcuts.Listener()
+
+// A key that's held down makes only one move.
+pub fn press(event: KeyEvent) {
+  if event.repeat { return }
+  order = @listener.press(event, @commands) else return
+  match order {
+    :play(move) => game.play(move)
+    :skip => if game.is_acting_out { game.skip() }
+  }
+}

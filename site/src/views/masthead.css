@@ -1,0 +1,12 @@
+.masthead { grid-column: 1 / -1; display: flex; align-items: center; gap: 6px }
+h1 { font-size: 1.65rem; font-weight: 800; white-space: nowrap }
+em { color: light-dark(#5f8408, #c6f03c) }
+.tagline { flex: 1; padding-inline: 10px; color: var(--muted-foreground); line-height: 1.25 }
+.ride-number { padding-inline-end: 6px; font-weight: 700; white-space: nowrap }
+
+@media (width < 700px) {
+  .masthead { flex-wrap: wrap; gap: 0 2px }
+  h1 { flex: 1; font-size: 1.15rem }
+  .tagline { order: 1; flex: 1 1 70%; padding: 0; font-size: 0.8rem }
+  .ride-number { order: 2; padding: 0; font-size: 0.8rem }
+}

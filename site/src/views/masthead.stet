@@ -1,0 +1,42 @@
+// The title, and the buttons that aren't moves.
+import icons { Icon }
+import widgets/dialog
+import ../game
+import ../rules/day { ride_count }
+import ./help { Help }
+
+pub view Masthead() {
+  var shows_help = false
+
+  <header class="masthead">
+    <h1>"Whose Bag " <em>"Smells"</em></h1>
+    <p class="tagline">"One bag holds a durian. Get off the bus with it, and don’t get caught."</p>
+    <p class="ride-number">"Ride {game.day.ride_number} of {ride_count}"</p>
+    <button
+      class="ghost icon"
+      aria-label="Start a new day"
+      data-tip="Start a new day"
+      on.click={await start_over()}
+    >
+      <Icon name={icons.rotate_ccw}/>
+    </button>
+    <button aria-label="How to play" on.click={@shows_help = true}>
+      <Icon name={icons.circle_help}/><span class="wide-only">"How to play"</span>
+    </button>
+  </header>
+  if @shows_help { <Help on.close={@shows_help = false}/> }
+}
+
+fn start_over() {
+  if not game.day.is_over() {
+    is_sure = await dialog.confirm(
+      "Start a new day?",
+      detail: "This day’s haul will be lost.",
+      accept: "New day",
+      decline: "Keep riding",
+    )
+    if not is_sure { return }
+  }
+
+  game.new_day()
+}
