@@ -20,7 +20,7 @@ pub fn deed(seen: Sighting, seat: Seat) -> Text {
     some(:swap(_)) => "Tried to swap"
     some(:window) => "Opened window"
     some(:stay) => "Stayed put"
-    none => "Hidden by the dark"
+    none => "Unseen"
   }
 }
 

@@ -30,8 +30,7 @@ fn deeds(tunnels: List<Int>) -> List<Text> {
 test "deeds give away nothing that a tunnel hid" {
   expect deeds([])
     == ["Swapped bags", "Bag was taken", "Stayed put", "Tried to swap", "Opened window"]
-  expect deeds([1])
-    == ["Hidden by the dark", "Opened window", "Stayed put", "Tried to swap", "Opened window"]
+  expect deeds([1]) == ["Unseen", "Opened window", "Stayed put", "Tried to swap", "Opened window"]
 }
 
 test "a search that misses is reported" {

@@ -64,6 +64,16 @@ pub fn waiting(day: Day, seen: Sighting) -> Scene {
   }
 }
 
+// Shows the player sizing up a rival's bag.
+pub fn Scene.aim(edit self, from: Seat, to: Seat) {
+  side = F64(to - from).sign()
+  @figures[from].mood = :sly
+  @figures[from].gaze = side
+  @figures[from].pose = :reaching(seat_x(from) + 76.0 * side)
+  @cards[to].y -= 8.0
+  @cards[to].tilt = -0.1 * side
+}
+
 // The conductor hovers by whoever he suspects, on the side that's nearer the middle of the bus.
 fn standing_by(seat: Seat) -> Conductor {
   side = if seat < 3 { 1.0 } else { -1.0 }

@@ -29,7 +29,13 @@
 .move strong { display: flex; align-items: center; gap: 6px; font-size: 1rem }
 .move small { color: inherit; font-size: 0.76rem; font-weight: 400 }
 
-@media (width < 700px) {
+@media (height < 740px) {
+  .controls { min-height: 84px; padding-block: 6px; font-size: 0.85rem }
+  .recap { font-size: 0.95rem }
+  .move { height: 68px }
+}
+
+@container (width < 620px) {
   .controls { grid-template-columns: 1fr 1fr; padding: 10px }
   .news { grid-column: 1 / -1; order: 1; min-height: 4.5em; align-items: start; justify-content: space-between }
   .move { height: 68px }

@@ -21,6 +21,10 @@ h2 { font-size: 1.35rem; font-weight: 800 }
 .note:empty { display: none }
 footer { display: flex; flex-wrap: wrap; justify-content: center; gap: 8px; margin-top: 16px }
 
+@media (height < 740px) {
+  .outcome { min-height: 84px }
+}
+
 @media (width < 700px) {
   .onward { width: 100% }
 }

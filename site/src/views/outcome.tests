@@ -19,15 +19,16 @@ test "being caught costs the player's shopping, and the others keep their bags" 
   // Mr Tan swapped his leeks for Siti's buns in the tunnel.
   expect tab.texts(css(".who")) == ["Auntie Mei", "Mr Tan", "Uncle Raj", "Siti", "You"]
   expect totals(tab) == ["$9", "$7", "$6", "$5", "$0"]
+  expect tab.texts(css(".holding")) == ["leeks", "buns", "caught!", "mangosteens", "bananas"]
 
-  tab.click("Swap with Siti")
+  tab.press("1")
   expect tab.is_visible("Next ride") and not tab.is_visible("Skip")
 }
 
 test "getting off with the durian wins $15" {
   tab = open_day(23)
   for _ in 0..6 { make_move(tab, "Swap with Auntie Mei") }
-  expect tab.is_visible("You got off with the durian!")
+  expect tab.is_visible("You got off with the durian!") and tab.is_visible("got away!")
   expect tab.texts(css(".ranking .mine :is(.place, small, b)"))
     == ["1", "$4 of shopping + 1 durian", "$19"]
 }

@@ -42,6 +42,15 @@ button:hover { filter: brightness(1.12) }
 
 @media (width < 700px) {
   .plates { padding: 2px 0 6px }
+}
+
+@container (width < 860px) {
+  .plate { padding-inline: 5px; font-size: 0.7rem }
+  h2 { font-size: 0.85rem }
+  .holding { font-size: 0.75rem }
+}
+
+@container (width < 620px) {
   .plate { margin: 0 2px; padding: 6px 3px 4px; font-size: 0.62rem }
   h2 { font-size: 0.68rem }
   .deed { min-height: 2.5em }

@@ -25,7 +25,9 @@ view Plate(seat: Seat) {
       level={game.now.suspicion[seat]}
       most={200}
     />
-    if @passenger == :you {
+    if game.is_ride_over {
+      <p class="holding">{game.day.ride.bag_at(seat)?.label else gone()}</p>
+    } else if @passenger == :you {
       <p class="holding">{game.now.bag_in(seat).label}</p>
     } else {
       if game.now.known[seat] is some(bag) { <p class="sr-only">"Has {words.priced(bag)}"</p> }
@@ -38,6 +40,11 @@ view Plate(seat: Seat) {
       </button>
     }
   </li>
+}
+
+// This stands in for the durian once it has left the bus.
+fn gone() -> Str {
+  if game.day.ride.fate() is :confiscated(_) { "caught!" } else { "got away!" }
 }
 
 view Gauge(kind: Literal, label: Str, level: Int, most: Int) {

@@ -6,18 +6,51 @@ import ../art/picture
 import ../art/film
 import ../art/scene { Scene }
 import ../game
+import ../rules/seats { Seat }
+
+// The seat that the pointer is over.
+var pointed_at: Seat? = none
+
+// The rival that a click would swap with.
+live target = if game.can_move and @pointed_at != game.day.seat_of(:you) {
+  @pointed_at
+} else {
+  none
+}
 
 pub view Stage() {
   <div class="stage">
-    <canvas role="img" aria-label="The bus" on.mount={await animate(element)}></canvas>
+    <canvas
+      role="img"
+      aria-label="The bus, with five passengers and the conductor"
+      class.aiming={@target is not none}
+      on.mount={await animate(element)}
+      on.pointermove={point(event)}
+      on.pointerleave={@pointed_at = none}
+      on.click={swap_at(event)}
+    ></canvas>
   </div>
+}
+
+fn point(event: PointerEvent) {
+  scale = layout.width / event.width
+  @pointed_at = layout.passenger_at(event.x * scale, event.y * scale)
+}
+
+fn swap_at(event: PointerEvent) {
+  point(event)
+  if @target is some(seat) { game.play(:swap(seat)) }
+
+  // A finger doesn't stay over what it tapped.
+  @pointed_at = none
 }
 
 fn animate(canvas: HTMLCanvasElement) {
   pen = canvas.get_context("2d") else return
   loop {
     clock = await Window.next_frame() / 1000.0
-    scene = film.frame(game.day, game.sightings, game.act, game.seconds_into_act())
+    var scene = film.frame(game.day, game.sightings, game.act, game.seconds_into_act())
+    if @target is some(seat) { scene.aim(game.day.seat_of(:you), seat) }
     fit(canvas, pen)
     if Window.matches_media("(prefers-reduced-motion: reduce)") {
       picture.draw(pen, Scene { ..scene, traveled: 0.0 }, 0.0)
@@ -31,7 +64,7 @@ fn animate(canvas: HTMLCanvasElement) {
 fn fit(canvas: HTMLCanvasElement, pen: Pen) {
   (window_width, _) = Window.size()
   scale =
-    (F64(window_width) * 1.4 / layout.width).clamp(0.5, 1.0) * min(window.device_pixel_ratio, 2.0)
+    (F64(window_width) * 1.4 / layout.width).clamp(0.5, 1.1) * min(window.device_pixel_ratio, 2.0)
   pixels = (layout.width * scale).to_int_clamped(1, 4000)
   if canvas.width != pixels {
     canvas.width = pixels
