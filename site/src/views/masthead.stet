@@ -3,6 +3,7 @@ import icons { Icon }
 import widgets/dialog
 import ../game
 import ../rules/day { ride_count }
+import ../sound
 import ./help { Help }
 
 pub view Masthead() {
@@ -19,6 +20,15 @@ pub view Masthead() {
       on.click={await start_over()}
     >
       <Icon name={icons.rotate_ccw}/>
+    </button>
+    <button
+      class="ghost icon"
+      aria-label="Mute"
+      data-tip="Mute"
+      aria-pressed={sound.is_muted}
+      on.click={sound.toggle()}
+    >
+      <Icon name={if sound.is_muted { icons.volume_x } else { icons.volume_2 }}/>
     </button>
     <button aria-label="How to play" on.click={@shows_help = true}>
       <Icon name={icons.circle_help}/><span class="wide-only">"How to play"</span>

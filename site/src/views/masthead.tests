@@ -26,3 +26,11 @@ test "starting over asks first, and works in the middle of a leg" {
   tab.reload()
   expect tab.count(css(".deed", text: "Just boarded")) == 5
 }
+
+test "muting lasts through a reload" {
+  tab = open_day(10)
+  expect tab.attribute("Mute", "aria-pressed") == "false"
+  tab.click("Mute")
+  tab.reload()
+  expect tab.attribute("Mute", "aria-pressed") == "true"
+}
