@@ -78,3 +78,8 @@ test "a double click makes one move, and a skipped leg doesn't cut the next one 
   wait(2s)
   expect tab.is_visible("Into the tunnel…")
 }
+
+test "nothing that a restless player does breaks the page" {
+  set_time_limit(120s)
+  open_day(10).run_random_steps(60)
+}

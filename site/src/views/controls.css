@@ -30,7 +30,7 @@
 .move small { color: inherit; font-size: 0.76rem; font-weight: 400 }
 
 @media (height < 740px) {
-  .controls { min-height: 84px; padding-block: 6px; font-size: 0.85rem }
+  .controls { grid-template-columns: 1fr 150px 128px; min-height: 84px; padding-block: 6px; font-size: 0.85rem }
   .recap { font-size: 0.95rem }
   .move { height: 68px }
 }

@@ -16,7 +16,7 @@ h2 { font-size: 1.35rem; font-weight: 800 }
 .onward { height: 56px; padding-inline: 26px; font-size: 1.05rem; font-weight: 700 }
 
 .results { width: 26rem; background: var(--panel) }
-.results h2 { margin-bottom: 12px; font-size: 1.6rem; text-align: center }
+.results h2 { margin-bottom: 12px; outline: none; font-size: 1.6rem; text-align: center }
 .results .note { margin-top: 10px; color: var(--muted-foreground); text-align: center }
 .note:empty { display: none }
 footer { display: flex; flex-wrap: wrap; justify-content: center; gap: 8px; margin-top: 16px }

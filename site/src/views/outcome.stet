@@ -44,12 +44,12 @@ view Results(on.close) {
   }
 
   <dialog.Dialog class="results" aria-label="Final results" on.close={on.close()}>
-    <h2>{words.day_headline(game.standings)}</h2>
+    <h2 tabindex="-1" autofocus>{words.day_headline(game.standings)}</h2>
     <Ranking/>
     <p class="note">"Your best day so far is ${game.best_haul}."</p>
     <footer>
       <button on.click={await copy_link()}><Icon name={icons.link}/>"Challenge a friend"</button>
-      <button class="primary" autofocus on.click={game.new_day()}>"Play another day"</button>
+      <button class="primary" on.click={game.new_day()}>"Play another day"</button>
     </footer>
     <p class="note" role="status">
       match @was_copied {

@@ -61,7 +61,10 @@ test "five rides lead to the results, and then to a new day" {
   tab = open_day(10)
   finish_day(tab)
   expect tab.is_visible("Ride 5 of 5")
-  tab.click("Final results")
+
+  // A second press of Enter mustn't throw the results away.
+  tab.press("enter")
+  tab.press("enter")
   expect tab.texts(css("dialog .ranking b")) == totals(tab)
   mine = tab.texts(css("dialog .mine b")).join("")
   expect tab.is_visible("Your best day so far is {mine}.")

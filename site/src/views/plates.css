@@ -51,10 +51,10 @@ button:hover { filter: brightness(1.12) }
 }
 
 @container (width < 620px) {
-  .plate { margin: 0 2px; padding: 6px 3px 4px; font-size: 0.62rem }
-  h2 { font-size: 0.68rem }
+  .plate { margin: 0 2px; padding: 6px 3px 4px; font-size: min(2.7cqw, 0.7rem) }
+  h2 { font-size: min(3.1cqw, 0.85rem) }
   .deed { min-height: 2.5em }
-  .holding { font-size: 0.62rem }
+  .holding { font-size: min(2.5cqw, 0.7rem) }
   button, .holding { min-height: 42px }
   button { gap: 2px; font-size: 0.75rem }
 }
