@@ -34,6 +34,7 @@ pub type Ride { pub readonly route: Route, pub readonly legs: List<Leg>, air: Li
   // before the bags change hands, which is why the smell is always a swap behind.
   claim @air.size == @legs.size
   claim every n in 0..@air.size { @legs[max(n - 1, 0)].deal.bags[@air[n].source] == :durian }
+  claim every n in 0..@air.size { @air[n].age == @air.size - n }
   claim @legs[@legs.size - 1].smell == smell.sniff(@air)
 
   // The conductor goes by the smell and by the swaps that were made in the light, and nothing else.

@@ -13,7 +13,7 @@ pub type Gust = forward | backward
 // Which windows are open.
 pub type Windows = [Bool; seat_count]
 
-pub type Whiff { pub readonly source: Seat, age: Int, levels: Levels }
+pub type Whiff { pub readonly source: Seat, pub readonly age: Int, levels: Levels }
   // A whiff never holds more smell than leaked.
   claim every seat in 0..seat_count { @levels[seat] >= 0 }
   claim @levels.sum() <= leak_strength
@@ -25,7 +25,7 @@ pub type Whiff { pub readonly source: Seat, age: Int, levels: Levels }
   }
 
 pub fn Whiff.new(source: Seat) -> Whiff {
-  claim result.source == source
+  claim result.source == source and result.age == 0
 
   levels = arrays.map(seats, seat => if seat == source { leak_strength } else { 0 })
   Whiff { source, age: 0, levels }
@@ -34,7 +34,7 @@ pub fn Whiff.new(source: Seat) -> Whiff {
 // The whiff one stop later. Of the smell at each seat, three eighths linger, three eighths move a
 // seat downwind and the rest fades. An open window then lets out three quarters of what's there.
 pub fn Whiff.drifted(self, gust: Gust, windows: Windows) -> Whiff {
-  claim result.source == @source
+  claim result.source == @source and result.age == @age + 1
 
   levels = arrays.map(seats, seat => {
     level = (@levels[seat] + @upwind_of(seat, gust)) * 3 / 8
