@@ -1,6 +1,5 @@
 // How the conductor chooses a seat. This file knows nothing about bags, so neither does he.
-import arrays
-import ./seats { Seat, seat_count, seats }
+import ./seats { Seat, by_seat, seat_count, seats }
 import ./smell { Levels }
 import ./swaps { Partners }
 
@@ -11,7 +10,7 @@ pub fn reconsider(suspicion: Levels, smell: Levels, seen: Partners) -> Levels {
     result[seat] == suspicion[seen[seat]] / 2 + smell[seen[seat]]
   }
 
-  swaps.swapped(arrays.map(seats, seat => suspicion[seat] / 2 + smell[seat]), seen)
+  swaps.swapped(by_seat(seat => suspicion[seat] / 2 + smell[seat]), seen)
 }
 
 // The seat that he suspects most. In a tie, it's the one that he comes to first from the back door.

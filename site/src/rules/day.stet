@@ -1,5 +1,4 @@
 // A game is a day of five rides. Everything in it follows from its seed and the player's moves.
-import arrays
 import random
 import ./bags { Deal }
 import ./hauls { Haul }
@@ -94,7 +93,7 @@ pub fn Day.board_next(edit self) {
   claim every passenger: Passenger { @haul_of(passenger) == old @haul_of(passenger) }
 
   if @is_riding() or @ride_number == ride_count { return }
-  @earlier = arrays.map(Passenger.all, passenger => @haul_of(passenger))
+  @earlier = @hauls()
   @ride_number += 1
   @ride = board(@seed, @ride_number)
 }
@@ -107,9 +106,11 @@ pub fn Day.haul_of(self, passenger: Passenger) -> Haul {
   @haul_before_ride(passenger).after(@ride.fate(), seat, @ride.latest().deal.bags[seat])
 }
 
-pub fn Day.standings(self) -> List<Standing> {
-  ranked(arrays.map(Passenger.all, passenger => @haul_of(passenger)))
+fn Day.hauls(self) -> [Haul; seat_count] {
+  [@haul_of(:you), @haul_of(:mei), @haul_of(:raj), @haul_of(:siti), @haul_of(:tan)]
 }
+
+pub fn Day.standings(self) -> List<Standing> { ranked(@hauls()) }
 
 pub fn Day.standings_before_ride(self) -> List<Standing> { ranked(@earlier) }
 

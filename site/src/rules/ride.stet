@@ -1,9 +1,8 @@
 // One ride, from boarding until the durian is confiscated or carried off.
-import arrays
 import ./bags { Bag, Deal }
 import ./conductor
 import ./route { Route, ends_in_check, leg_count }
-import ./seats { Seat, seat_count, seats }
+import ./seats { Seat, by_seat, seat_count, seats }
 import ./smell { Gust, Levels, Whiff }
 import ./swaps { Moves, Partners, no_swaps }
 
@@ -114,7 +113,7 @@ pub fn Ride.advance(edit self, moves: Moves, gust: Gust) {
   number = @legs.size
   before = @latest()
 
-  windows = arrays.map(moves, move => move == :window)
+  windows = by_seat(seat => moves[seat] == :window)
   air = (@air + [Whiff(before.deal.durian_seat())]).map(whiff => whiff.drifted(gust, windows))
   smell_now = smell.sniff(air)
 

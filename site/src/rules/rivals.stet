@@ -1,12 +1,11 @@
 // How the other passengers choose their moves. They're given their own sightings and never the
 // ride, so they have just what a person in their seat would have.
-import arrays
 import random
 import ./bags { Bag }
 import ./conductor
 import ./passengers { Passenger }
 import ./route { Route, ends_in_check, leg_count }
-import ./seats { Seat, seat_count, seats }
+import ./seats { Seat, by_seat, seat_count, seats }
 import ./sightings { Sighting }
 import ./swaps { Move }
 
@@ -89,9 +88,9 @@ fn Outlook.urge_without_durian(self, move: Move, bag: Bag) -> F64 {
 fn hunch_from(seen: [Sighting]) -> Hunch {
   var hunch: Hunch = [0.2; seat_count]
   for number, sighting in seen {
-    weighed = arrays.map(seats, seat => hunch[seat] * evidence(seen, number, seat))
+    weighed = by_seat(seat => hunch[seat] * evidence(seen, number, seat))
     hunch = swaps.swapped(normalized(weighed), sighting.partners)
-    if sighting.is_dark { hunch = arrays.map(hunch, chance => 0.6 * chance + 0.08) }
+    if sighting.is_dark { hunch = by_seat(seat => 0.6 * hunch[seat] + 0.08) }
     hunch = with_certainty(hunch, sighting.known)
   }
 
@@ -110,7 +109,7 @@ fn evidence(seen: [Sighting], number: Int, seat: Seat) -> F64 {
 
 fn with_certainty(hunch: Hunch, known: sightings.Known) -> Hunch {
   is_found = known.has(some(Bag.durian))
-  normalized(arrays.map(seats, seat => match known[seat] {
+  normalized(by_seat(seat => match known[seat] {
     some(:durian) => 1.0
     some(_) => 0.0
     none => if is_found { 0.0 } else { hunch[seat] + 0.001 }
@@ -119,5 +118,5 @@ fn with_certainty(hunch: Hunch, known: sightings.Known) -> Hunch {
 
 fn normalized(weights: Hunch) -> Hunch {
   total = weights.sum()
-  arrays.map(weights, weight => weight / total)
+  by_seat(seat => weights[seat] / total)
 }

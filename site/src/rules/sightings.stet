@@ -1,8 +1,7 @@
 // What one passenger can tell about a ride. The rivals choose from this, and the page draws it.
-import arrays
 import ./bags { Bag }
 import ./ride { Leg, Ride }
-import ./seats { Seat, seat_count, seats }
+import ./seats { Seat, by_seat, seat_count, seats }
 import ./smell { Levels }
 import ./swaps { Move, Partners }
 
@@ -59,8 +58,8 @@ pub fn seen_from(ride: Ride, viewer: Seat) -> List<Sighting> {
     sightings.push(Sighting {
       number,
       is_dark,
-      moves: arrays.map(seats, seat => seen_move(leg, seat, viewer, is_dark)),
-      partners: arrays.map(seats, seat => seen_partner(leg, seat, viewer, is_dark)),
+      moves: by_seat(seat => seen_move(leg, seat, viewer, is_dark)),
+      partners: by_seat(seat => seen_partner(leg, seat, viewer, is_dark)),
       smell: leg.smell,
       suspicion: leg.suspicion,
       searched: leg.searched,
@@ -81,7 +80,7 @@ spec fn is_true_of(known: Known, leg: Leg) -> Bool {
 // A passenger follows the bags that they know through each swap. In the dark they lose track of all
 // but the one that they handed over.
 fn remember(before: Known, leg: Leg, viewer: Seat, is_dark: Bool) -> Known {
-  arrays.map(seats, seat => {
+  by_seat(seat => {
     if seat == viewer { return some(leg.deal.bags[seat]) }
     if is_dark and leg.partners[seat] != viewer { none } else { before[leg.partners[seat]] }
   })

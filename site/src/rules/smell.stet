@@ -1,7 +1,6 @@
 // How the smell leaks, drifts and fades. The air is kept as one whiff for each leak, so every bit
 // of smell can be traced to the seat that it came from.
-import arrays
-import ./seats { Seat, distance, seat_count, seats }
+import ./seats { Seat, by_seat, distance, seat_count, seats }
 
 pub const leak_strength = 128
 
@@ -27,7 +26,7 @@ pub type Whiff { pub readonly source: Seat, pub readonly age: Int, levels: Level
 pub fn Whiff.new(source: Seat) -> Whiff {
   claim result.source == source and result.age == 0
 
-  levels = arrays.map(seats, seat => if seat == source { leak_strength } else { 0 })
+  levels = by_seat(seat => if seat == source { leak_strength } else { 0 })
   Whiff { source, age: 0, levels }
 }
 
@@ -36,7 +35,7 @@ pub fn Whiff.new(source: Seat) -> Whiff {
 pub fn Whiff.drifted(self, gust: Gust, windows: Windows) -> Whiff {
   claim result.source == @source and result.age == @age + 1
 
-  levels = arrays.map(seats, seat => {
+  levels = by_seat(seat => {
     level = (@levels[seat] + @upwind_of(seat, gust)) * 3 / 8
     if windows[seat] { level / 4 } else { level }
   })
@@ -53,9 +52,7 @@ fn Whiff.upwind_of(self, seat: Seat, gust: Gust) -> Int {
 }
 
 // What a nose finds at each seat, which doesn't tell one whiff from another.
-pub fn sniff(air: [Whiff]) -> Levels {
-  arrays.map(seats, seat => air.sum(whiff => whiff.levels[seat]))
-}
+pub fn sniff(air: [Whiff]) -> Levels { by_seat(seat => air.sum(whiff => whiff.levels[seat])) }
 
 // There's no smell but what's in the whiffs, and each of those is still within reach of its source.
 pub proof fn smell_has_a_source(air: [Whiff], seat: Seat) {

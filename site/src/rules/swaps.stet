@@ -1,7 +1,6 @@
 // What a passenger can do at a stop, and who ends up swapping when all five do it at once.
-import arrays
 import json { Json }
-import ./seats { Seat, distance, seat_count, seats }
+import ./seats { Seat, by_seat, distance, seat_count, seats }
 
 pub type Move = stay | window | swap(Seat)
 pub Move is Json
@@ -63,5 +62,5 @@ pub fn pair_up(moves: Moves) -> Partners {
 
 // Whatever was in each seat, once it has changed places with what was in its partner's.
 pub fn swapped<T: Copy>(items: [T; seat_count], partners: Partners) -> [T; seat_count] {
-  arrays.map(seats, seat => items[partners[seat]])
+  by_seat(seat => items[partners[seat]])
 }

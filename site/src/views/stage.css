@@ -4,10 +4,10 @@ canvas { display: block; width: 100%; aspect-ratio: 1100 / 540 }
 
 /* A short window does without most of the sky and the road. */
 @media (height < 740px) {
-  canvas { margin-block: -3.6% -1.8% }
+  .picture { margin-block: -3.6% -1.8% }
 }
 
 /* A phone shows only the 800 units that the seats take up. */
 @media (width < 700px) {
-  canvas { width: 137.5%; max-width: none; margin-left: -18.75% }
+  .picture { width: 137.5%; margin-left: -18.75% }
 }

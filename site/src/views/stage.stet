@@ -18,17 +18,23 @@ live target = if game.can_move and @pointed_at != game.day.seat_of(:you) {
   none
 }
 
+// Clicking a rival is only a short way to their Swap button, which is what a keyboard uses.
 pub view Stage() {
   <div class="stage">
-    <canvas
-      role="img"
-      aria-label="The bus, with five passengers and the conductor"
+    <div
+      class="picture"
+      role="presentation"
       class.aiming={@target is not none}
-      on.mount={await animate(element)}
       on.pointermove={point(event)}
       on.pointerleave={@pointed_at = none}
       on.click={swap_at(event)}
-    ></canvas>
+    >
+      <canvas
+        role="img"
+        aria-label="The bus, with five passengers and the conductor"
+        on.mount={await animate(element)}
+      ></canvas>
+    </div>
   </div>
 }
 
