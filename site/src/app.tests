@@ -39,6 +39,10 @@ test "staying put keeps the durian, and the smell and suspicion build up" {
   expect tab.texts(css(".smell b")) == ["0", "66", "84", "18", "0"]
   expect tab.texts(css(".suspicion b")) == ["0", "66", "108", "42", "0"]
   expect tab.texts(css(".suspect h2")) == ["You"]
+
+  // A full bar is 120 of smell, or 200 of suspicion.
+  expect tab.count(css(".mine .smell [style*='width: 70%']")) == 1
+  expect tab.count(css(".mine .suspicion [style*='width: 54%']")) == 1
 }
 
 test "a window airs the seat and loses the bag, and the conductor's eye follows the bag" {

@@ -75,3 +75,14 @@ test "a day can be won or shared" {
   expect day_headline([rival, Standing { ..first, place: 2 }]) == "Mr Tan wins the day"
   expect day_headline([first, rival]) == "You and Mr Tan share the day"
 }
+
+test "a fine is the shopping of whoever was caught" {
+  var day = Day(10)
+  for _ in 0..3 { day.play(:stay) }
+  day.board_next()
+  while day.is_riding() { day.play(:stay) }
+
+  // The first ride left Siti with $5 and the player with nothing.
+  expect headline(day) == "Siti was caught with the durian."
+  expect reckoning(day) == "That costs $5 of other shopping. You keep the leeks ($1)."
+}

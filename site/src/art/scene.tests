@@ -10,3 +10,10 @@ test "the conductor stands beside his suspect, and looks at them" {
   expect standing_by(0) == Conductor { x: 310.0, gaze: -1.0 }
   expect standing_by(4) == Conductor { x: 790.0, gaze: 1.0 }
 }
+
+test "each passenger is drawn in their own seat, with its smell" {
+  day = Day(10)
+  figures = waiting(day, day.latest_sighting()).figures
+  expect figures.map(figure => figure.passenger) == [:siti, :tan, :you, :mei, :raj]
+  expect figures.map(figure => figure.smell) == [0.0, 0.0, 48.0, 48.0, 0.0]
+}

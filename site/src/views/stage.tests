@@ -71,3 +71,14 @@ test "the page fits a phone, and each plate is under its passenger" {
     }
   }
 }
+
+test "the bus goes dark in a tunnel, and only there" {
+  tab = open_day(10)
+  tab.click("Stay put")
+  wait(1500ms)
+  expect color_at(tab, 250.0, 88.0).r > 240
+  tab.click("Skip")
+  tab.click("Stay put")
+  wait(1500ms)
+  expect color_at(tab, 250.0, 88.0).r < 40
+}

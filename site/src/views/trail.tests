@@ -1,4 +1,4 @@
-import test_tabs { BrowserTab, css }
+import test_tabs { BrowserTab, css, wait }
 import ../app { make_move, open_day }
 
 with test_tabs
@@ -11,6 +11,7 @@ test "the route marks its tunnels, its checks and the next stop" {
   tab = open_day(10)
   expect tab.texts(css(".tunnel text:not(.note)")) == ["Clock Tower", "Pepper Hill"]
   expect tab.texts(css(".stop:has(.check) text:not(.note)")) == ["Ferry Pier", "Terminus"]
+  expect tab.texts(css(".trail .name")) == ["Siti", "Tan", "You", "Mei", "Raj"]
   expect tab.texts(css(".next text")) == ["Temple Street"]
 }
 
@@ -31,6 +32,8 @@ test "the durian's way and the hidden swaps show only once the ride is over" {
   make_move(tab, "Stay put")
   make_move(tab, "Stay put")
   tab.click("Stay put")
+  wait(4s)
+  expect tab.is_visible("Bag check!")
   expect tab.count(css(".trail :is(.durian, .swap, .search)")) == 0
   tab.click("Skip")
   expect tab.count(css(".trail .unseen")) == 2
