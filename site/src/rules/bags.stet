@@ -17,9 +17,15 @@ pub type Bags = [Bag; seat_count]
 pub type Deal { pub readonly bags: Bags }
   claim @bags.count(bag => bag == :durian) == 1
 
-// Returns none unless exactly one of the bags is the durian.
+  // Each of the other four bags is there once too.
+  claim every kind: Bag { @bags.count(bag => bag == kind) == 1 }
+
+// Returns none unless each bag is there once.
 pub fn Deal.of(bags: Bags) -> Deal? {
-  if bags.count(bag => bag == :durian) == 1 { Deal { bags } } else { none }
+  claim (result is not none) == every kind: Bag { bags.has(kind) }
+  claim if result is some(deal) { deal.bags == bags }
+
+  if Bag.all.all(kind => bags.has(kind)) { Deal { bags } } else { none }
 }
 
 pub fn Deal.swapped(self, partners: Partners) -> Deal {

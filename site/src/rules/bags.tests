@@ -14,3 +14,12 @@ test "there's no deal with two durians, or with none" {
   expect Deal.of([:durian, :durian, :buns, :bananas, :leeks]) is none
   expect Deal.of([:buns; 5]) is none
 }
+
+test "there's no deal with another bag twice" {
+  expect Deal.of([:durian, :buns, :buns, :bananas, :leeks]) is none
+}
+
+test "every one of the 120 deals comes up" {
+  var rng = random.new(1)
+  expect Set.of(List.filled_by(2000, _ => Deal.shuffled(edit rng).bags)).size == 120
+}

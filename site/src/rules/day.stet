@@ -5,7 +5,7 @@ import ./hauls { Haul }
 import ./passengers { Passenger }
 import ./ride { Ride }
 import ./rivals
-import ./route { Route, leg_count }
+import ./route { Route, has_a_tunnel_before_each_check, leg_count }
 import ./seats { Seat, seat_count, seats }
 import ./sightings { Sighting }
 import ./smell { Gust }
@@ -35,6 +35,8 @@ fn dice(seed: Int, ride_number: RideNumber, leg: Int) -> random.Rng {
 }
 
 fn board(seed: Int, ride_number: RideNumber) -> Ride {
+  claim has_a_tunnel_before_each_check(result.route)
+
   var rng = dice(seed, ride_number, 0)
   route = Route.drawn(edit rng)
   deal = Deal.shuffled(edit rng)
@@ -71,6 +73,8 @@ pub fn Day.is_over(self) -> Bool { @ride_number == ride_count and not @is_riding
 
 // Plays one leg. The rivals choose without knowing the player's move.
 pub fn Day.play(edit self, move: Move) {
+  claim @ride.route == old @ride.route
+
   if not @is_riding() { return }
   var rng = dice(@seed, @ride_number, @ride.legs.size)
   gust = draw_gust(edit rng)

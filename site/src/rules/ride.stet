@@ -49,6 +49,7 @@ pub type Ride { pub readonly route: Route, pub readonly legs: List<Leg>, air: Li
 // The durian gives off its first whiff while everyone finds their seats.
 pub fn Ride.new(route: Route, deal: Deal, gust: Gust) -> Ride {
   claim result.fate() == :aboard
+  claim result.route == route and result.legs.size == 1 and result.latest().deal == deal
 
   air: List<Whiff> = [Whiff(deal.durian_seat()).drifted(gust, [false; seat_count])]
   first_smell = smell.sniff(air)
@@ -99,6 +100,7 @@ pub proof fn one_durian_until_it_leaves(ride: Ride) {
 
 // Drives on to the next stop. Once the durian has gone, the ride is over and this does nothing.
 pub fn Ride.advance(edit self, moves: Moves, gust: Gust) {
+  claim @route == old @route
   claim if old @fate() != :aboard { identical(self, old self) }
   claim if old @fate() == :aboard {
     @legs == old @legs + [@latest()]

@@ -12,11 +12,23 @@ pub const stop_names = [
 // The legs that go through a tunnel, where swaps can't be seen.
 pub data Route { tunnels: List<Int> }
 
-// There's a tunnel before each of the conductor's checks.
+// One of legs 1 to 3 is dark, and one of legs 4 to 6, so a tunnel comes before each check.
+pub spec fn has_a_tunnel_before_each_check(route: Route) -> Bool {
+  not route.is_dark(0)
+    and [1, 2, 3].count(leg => route.is_dark(leg)) == 1
+    and [4, 5, 6].count(leg => route.is_dark(leg)) == 1
+}
+
 pub fn Route.drawn(edit rng: random.Rng) -> Route {
+  claim has_a_tunnel_before_each_check(result)
+
   Route { tunnels: [rng.between(1, 3), rng.between(4, 6)] }
 }
 
 pub fn Route.is_dark(self, leg: Int) -> Bool { @tunnels.has(leg) }
 
-pub fn ends_in_check(leg: Int) -> Bool { leg == 3 or leg == leg_count }
+pub fn ends_in_check(leg: Int) -> Bool {
+  claim result == [3, 6].has(leg)
+
+  leg == 3 or leg == leg_count
+}
