@@ -2,7 +2,7 @@
 import ./bags { Bag, Deal }
 import ./conductor
 import ./route { Route, ends_in_check, leg_count }
-import ./seats { Seat, by_seat, seat_count, seats }
+import ./seats { Seat, by_seat, distance, seat_count, seats }
 import ./smell { Gust, Levels, Whiff }
 import ./swaps { Moves, Partners, no_swaps }
 
@@ -34,24 +34,44 @@ pub type Ride { pub readonly route: Route, pub readonly legs: List<Leg>, air: Li
   claim @air.size == @legs.size
   claim every n in 0..@air.size { @legs[max(n - 1, 0)].deal.bags[@air[n].source] == :durian }
   claim every n in 0..@air.size { @air[n].age == @air.size - n }
-  claim @legs[@legs.size - 1].smell == smell.sniff(@air)
+  claim every seat in seats {
+    @legs[@legs.size - 1].smell[seat] == smell.smell_at(@air, seat)
+  }
+
+  // At every stop, the durian can be smelled where it sat, and an open window only weakens that.
+  claim every n in 0..@legs.size {
+    leak = @legs[max(n - 1, 0)].deal.durian_seat()
+    @legs[n].smell[leak] >= if @legs[n].moves[leak] == :window { 12 } else { 48 }
+  }
 
   // The conductor goes by the smell and by the swaps that were made in the light, and nothing else.
   claim @legs[0].suspicion == @legs[0].smell and @legs[0].searched is none
   claim every n in 1..@legs.size {
     leg = @legs[n]
     seen = if @route.is_dark(n) { no_swaps } else { leg.partners }
-    leg.suspicion == conductor.reconsider(@legs[n - 1].suspicion, leg.smell, seen)
-      and leg.searched
-        == if ends_in_check(n) { some(conductor.likeliest(leg.suspicion)) } else { none }
+    every seat in seats {
+      leg.suspicion[seat] == @legs[n - 1].suspicion[seen[seat]] / 2 + leg.smell[seen[seat]]
+    }
+  }
+  claim every n in 1..@legs.size {
+    leg = @legs[n]
+    leg.searched == if ends_in_check(n) { some(conductor.likeliest(leg.suspicion)) } else { none }
   }
 
 // The durian gives off its first whiff while everyone finds their seats.
 pub fn Ride.new(route: Route, deal: Deal, gust: Gust) -> Ride {
   claim result.fate() == :aboard
   claim result.route == route and result.legs.size == 1 and result.latest().deal == deal
+  claim smell.follows(
+    [0; seat_count],
+    deal.durian_seat(),
+    gust,
+    [false; seat_count],
+    result.latest().smell,
+    0,
+  )
 
-  air: List<Whiff> = [Whiff(deal.durian_seat()).drifted(gust, [false; seat_count])]
+  air = smell.after_leak([], deal.durian_seat(), gust, [false; seat_count])
   first_smell = smell.sniff(air)
   boarding = Leg {
     moves: [:stay; seat_count],
@@ -111,12 +131,26 @@ pub fn Ride.advance(edit self, moves: Moves, gust: Gust) {
       }
   }
 
+  // The smell drifts with this gust, and goes out of the windows that these moves open.
+  spec last = old @latest()
+  spec opened = open_windows(moves)
+  claim if old @fate() == :aboard {
+    @air == smell.after_leak(old @air, last.deal.durian_seat(), gust, opened)
+      and smell.follows(
+        last.smell,
+        last.deal.durian_seat(),
+        gust,
+        opened,
+        @latest().smell,
+        old @legs.size,
+      )
+  }
+
   if @fate() != :aboard { return }
   number = @legs.size
   before = @latest()
 
-  windows = by_seat(seat => moves[seat] == :window)
-  air = (@air + [Whiff(before.deal.durian_seat())]).map(whiff => whiff.drifted(gust, windows))
+  air = smell.after_leak(@air, before.deal.durian_seat(), gust, open_windows(moves))
   smell_now = smell.sniff(air)
 
   partners = swaps.pair_up(moves)
@@ -127,4 +161,24 @@ pub fn Ride.advance(edit self, moves: Moves, gust: Gust) {
   deal = before.deal.swapped(partners)
   @legs.push(Leg { moves, partners, deal, smell: smell_now, suspicion, searched })
   @air = air
+}
+
+fn open_windows(moves: Moves) -> smell.Windows {
+  claim every seat in seats { result[seat] == (moves[seat] == :window) }
+
+  by_seat(seat => moves[seat] == :window)
+}
+
+// A seat smells only if the durian has sat near enough, long enough ago, for it to drift there.
+pub proof fn smell_is_from_the_durian(ride: Ride, seat: Seat) {
+  claim if ride.latest().smell[seat] > 0 {
+    any n in 0..ride.legs.size {
+      distance(seat, ride.legs[max(n - 1, 0)].deal.durian_seat()) <= ride.legs.size - n
+    }
+  }
+
+  smell.smell_has_a_source(ride.air, seat)
+  prove every n in 0..ride.air.size {
+    ride.air[n].source == ride.legs[max(n - 1, 0)].deal.durian_seat()
+  }
 }

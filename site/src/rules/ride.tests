@@ -1,3 +1,5 @@
+import random
+
 const all_stay: Moves = [:stay; 5]
 
 // The durian is in the middle seat, and its first whiff has blown toward the back.
@@ -82,4 +84,40 @@ test "the smell matches a plain model, but for what rounding down loses" (
   }
 
   expect ride.fate() != :aboard
+}
+
+// This follows each leak on its own in whole numbers, and pushes the smell on where the ride pulls
+// it.
+fn exact_drift(leaks: [[Int; 5]], leak: Seat, moves: Moves, gust: Gust) -> List<[Int; 5]> {
+  var fresh = [0; 5]
+  fresh[leak] = 128
+  (leaks + [fresh]).map(levels => {
+    var next = levels
+    for seat, level in levels {
+      downwind = if gust == :forward { seat - 1 } else { seat + 1 }
+      if 0 <= downwind < 5 { next[downwind] += level }
+    }
+
+    for seat in 0..5 {
+      next[seat] = next[seat] * 3 / if moves[seat] == :window { 32 } else { 8 }
+    }
+
+    next
+  })
+}
+
+test "the smell matches a whole-number model exactly, for any deal and any moves" (
+  seed: Int,
+  first_gust: Gust,
+  legs: [(Moves, Gust); 6],
+) {
+  var rng = random.new(seed)
+  var ride = Ride(Route.drawn(edit rng), Deal.shuffled(edit rng), first_gust)
+  var leaks = exact_drift([], ride.latest().deal.durian_seat(), all_stay, first_gust)
+  for (moves, gust) in legs {
+    if ride.fate() != :aboard { break }
+    leaks = exact_drift(leaks, ride.latest().deal.durian_seat(), moves, gust)
+    ride.advance(moves, gust)
+    expect seats.all(seat => ride.latest().smell[seat] == leaks.sum(levels => levels[seat]))
+  }
 }
