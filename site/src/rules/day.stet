@@ -64,6 +64,8 @@ pub fn Day.seen_by(self, passenger: Passenger) -> List<Sighting> {
 
 // What the player made of the latest leg.
 pub fn Day.latest_sighting(self) -> Sighting {
+  claim sightings.reports(result, @ride, @ride.legs.size - 1, @seat_of(:you))
+
   @seen_by(:you).last() else panic("boarding is always seen")
 }
 

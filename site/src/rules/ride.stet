@@ -29,6 +29,10 @@ pub type Ride { pub readonly route: Route, pub readonly legs: List<Leg>, air: Li
     }
   }
 
+  // Nobody swaps while boarding, and each later swap comes from that leg's moves.
+  claim @legs[0].partners == no_swaps
+  claim every n in 1..@legs.size { @legs[n].partners == swaps.pair_up(@legs[n].moves) }
+
   // Each whiff in the air came from a seat that held the durian at the time. The durian leaks
   // before the bags change hands, which is why the smell is always a swap behind.
   claim @air.size == @legs.size

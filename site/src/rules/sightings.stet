@@ -8,6 +8,8 @@ import ./swaps { Move, Partners }
 // For each seat, its bag if the passenger is sure of it.
 pub type Known = [Bag?; seat_count]
 
+const nothing_known: Known = [none; seat_count]
+
 // One leg, without what was hidden from the passenger.
 pub data Sighting {
   number: Int,
@@ -37,17 +39,23 @@ pub fn seen_from(ride: Ride, viewer: Seat) -> List<Sighting> {
   claim every n in 0..result.size { result[n].known[viewer] is not none }
   claim every n in 0..result.size { is_true_of(result[n].known, ride.legs[n]) }
 
-  var sightings = List<Sighting>()
-  var known: Known = [none; seat_count]
-  for number, leg in ride.legs {
-    invariant sightings.size == number
-    invariant if number == 0 {
-      known == [none; seat_count]
-    } else {
-      is_true_of(known, ride.legs[number - 1])
-    }
+  // All else that they make of a leg is the ride's own too.
+  claim every n in 0..result.size { reports(result[n], ride, n, viewer) }
 
+  // They remember just the bags that they can follow, and see the one that the conductor opens.
+  claim every n in 0..result.size {
+    remembers(result[n], known_before(result, n), ride.legs[n], viewer)
+  }
+
+  var sightings = List<Sighting>()
+  var known = nothing_known
+  for number, leg in ride.legs {
+    invariant sightings.size == number and known == known_before(sightings, number)
     invariant every n in 0..number { is_true_of(sightings[n].known, ride.legs[n]) }
+    invariant every n in 0..number { reports(sightings[n], ride, n, viewer) }
+    invariant every n in 0..number {
+      remembers(sightings[n], known_before(sightings, n), ride.legs[n], viewer)
+    }
 
     is_dark = ride.route.is_dark(number)
     known_before_search = remember(known, leg, viewer, is_dark)
@@ -69,6 +77,45 @@ pub fn seen_from(ride: Ride, viewer: Seat) -> List<Sighting> {
   }
 
   sightings
+}
+
+// The smell, the suspicion and the search are those of leg `n`, and so is each move and swap that
+// can be made out. The other moves are blank, and the other swaps don't show.
+pub spec fn reports(seen: Sighting, ride: Ride, n: Int, viewer: Seat) -> Bool {
+  require 0 <= n < ride.legs.size
+
+  leg = ride.legs[n]
+  seen.number == n
+    and seen.is_dark == ride.route.is_dark(n)
+    and seen.smell == leg.smell
+    and seen.suspicion == leg.suspicion
+    and seen.searched == leg.searched
+    and every seat in 0..seat_count {
+      is_in_view = not seen.is_dark or seat == viewer
+      is_felt = leg.moves[seat] == :swap(viewer)
+        or (leg.moves[seat] == :stay and leg.moves[viewer] == :swap(seat))
+      is_noticed = is_in_view or is_felt or leg.moves[seat] == :window
+      seen.moves[seat] == (if is_noticed { some(leg.moves[seat]) } else { none })
+        and seen.partners[seat]
+          == if is_in_view or seat == leg.partners[viewer] { leg.partners[seat] } else { seat }
+    }
+}
+
+pub spec fn remembers(seen: Sighting, before: Known, leg: Leg, viewer: Seat) -> Bool {
+  every seat in 0..seat_count {
+    can_follow = not seen.is_dark or seat == leg.partners[viewer]
+    followed = if can_follow { before[leg.partners[seat]] } else { none }
+    actual = some(leg.deal.bags[seat])
+    seen.known_before_search[seat] == (if seat == viewer { actual } else { followed })
+      and seen.known[seat]
+        == if leg.searched == some(seat) { actual } else { seen.known_before_search[seat] }
+  }
+}
+
+pub spec fn known_before(seen: [Sighting], n: Int) -> Known {
+  require 0 <= n <= seen.size
+
+  if n == 0 { nothing_known } else { seen[n - 1].known }
 }
 
 spec fn is_true_of(known: Known, leg: Leg) -> Bool {

@@ -41,3 +41,11 @@ test "everyone sees the bag that the conductor opens" {
   expect latest(ride, 0).known == [some(Bag.leeks), none, none, some(Bag.buns), none]
   expect latest(ride, 0).before_search().known == [some(Bag.leeks), none, none, none, none]
 }
+
+test "a passenger who reaches for a bag in the dark feels whether it's held tight" {
+  var ride = boarded([1])
+  ride.advance([:swap(1), :stay, :stay, :swap(2), :swap(3)], :forward)
+  expect latest(ride, 0).moves == [some(Move.swap(1)), some(Move.stay), none, none, none]
+  expect latest(ride, 3).moves
+    == [none, none, some(Move.stay), some(Move.swap(2)), some(Move.swap(3))]
+}
