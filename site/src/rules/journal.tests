@@ -12,3 +12,22 @@ test "a step that's out of turn is ignored" {
 
   expect untidy.replay() == Journal { seed: 10, steps: [stay, stay, stay, :board_next] }.replay()
 }
+
+// A save or a link has only a seed and the player's moves, so any change to the dice, the rivals or
+// the smell rewrites the days that people already have. If that's meant, update the number.
+test "a seed and the same moves give the day that they always have" {
+  moves: [Move; 4] = [:swap(1), :window, :stay, :swap(3)]
+  var checksum = 0
+  for seed in 0..100 {
+    var day = Day(seed)
+    while not day.is_over() {
+      day.board_next()
+      day.play(moves[(seed + day.ride.legs.size) % 4])
+      leg = day.ride.latest()
+      text = "{json.encode(leg.moves)} {json.encode(leg.suspicion)} {leg.deal.bags[0].name}"
+      for byte in text.bytes { checksum = (checksum * 31 + Int(byte)) % 1_000_000_007 }
+    }
+  }
+
+  expect checksum == 437869207
+}
