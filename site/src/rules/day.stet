@@ -2,11 +2,12 @@
 import random
 import ./bags { Deal }
 import ./hauls { Haul }
+import ./hidden { look_alike }
 import ./passengers { Passenger }
 import ./ride { Ride }
 import ./rivals
 import ./route { Route, has_a_tunnel_before_each_check, leg_count }
-import ./seats { Seat, seat_count, seats }
+import ./seats { Seat, by_seat, seat_count, seats }
 import ./sightings { Sighting }
 import ./smell { Gust }
 import ./swaps { Move }
@@ -32,6 +33,12 @@ pub fn Day.new(seed: Int) -> Day {
 // Each leg has its own dice, so a seed gives the same deals and gusts however the day is played.
 fn dice(seed: Int, ride_number: RideNumber, leg: Int) -> random.Rng {
   random.stream(seed, ride_number * (leg_count + 1) + leg)
+}
+
+fn dice_after(seed: Int, ride_number: RideNumber, leg: Int, rolls: Int) -> random.Rng {
+  var rng = dice(seed, ride_number, leg)
+  for _ in 0..rolls { _ = rng.next() }
+  rng
 }
 
 fn board(seed: Int, ride_number: RideNumber) -> Ride {
@@ -76,19 +83,38 @@ pub fn Day.is_over(self) -> Bool { @ride_number == ride_count and not @is_riding
 // Plays one leg. The rivals choose without knowing the player's move.
 pub fn Day.play(edit self, move: Move) {
   claim @ride.route == old @ride.route
+  claim @seed == old @seed and @ride_number == old @ride_number and @earlier == old @earlier
+  claim if not old @is_riding() { identical(self, old self) }
+  claim if old @is_riding() {
+    @ride.legs == old @ride.legs + [@ride.latest()] and every seat in seats {
+      @ride.latest().moves[seat]
+        == if seat == @seat_of(:you) { move } else { (old self).rival_move(seat) }
+    }
+  }
 
   if not @is_riding() { return }
   var rng = dice(@seed, @ride_number, @ride.legs.size)
   gust = draw_gust(edit rng)
-
-  var moves: swaps.Moves = [move; seat_count]
-  for seat in seats {
-    rival = @passenger_in(seat)
-    if rival == :you { continue }
-    moves[seat] = rivals.choose(rival, seat, @seen_by(rival), @ride.route, edit rng)
-  }
-
+  moves = by_seat(seat => if seat == @seat_of(:you) { move } else { @rival_move(seat) })
   @ride.advance(moves, gust)
+}
+
+// The leg's first roll is for the gust, and then each rival has one, from the front. So no rival's
+// roll depends on what another was thinking.
+fn Day.rival_move(self, seat: Seat) -> Move {
+  rolls_before = if seat < @seat_of(:you) { 1 + seat } else { seat }
+  var rng = dice_after(@seed, @ride_number, @ride.legs.size, rolls_before)
+  rival = @passenger_in(seat)
+  rivals.choose(rival, seat, @seen_by(rival), @ride.route, edit rng)
+}
+
+// A rival makes the same move on any two days that look alike from their seat, given the same dice.
+pub proof fn rival_cannot_tell(a: Day, b: Day, seat: Seat) {
+  require a.seed == b.seed and a.ride_number == b.ride_number
+  require look_alike(a.ride, b.ride, seat)
+  claim a.rival_move(seat) == b.rival_move(seat)
+
+  hidden.passenger_cannot_tell(a.ride, b.ride, seat)
 }
 
 // Does nothing in the middle of a ride, or after the last one.
