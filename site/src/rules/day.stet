@@ -23,10 +23,19 @@ pub type Day {
   pub readonly ride: Ride,
   earlier: [Haul; seat_count],
 }
+  // Nobody is ever in debt, and there's no more than $5 a head and one durian for each earlier
+  // ride.
+  claim every haul in @earlier { 0 <= haul.shopping < 5 * @ride_number and haul.durians >= 0 }
+  claim @earlier.sum(haul => haul.durians) < @ride_number
 
 pub data Standing { key passenger: Passenger, place: Int, haul: Haul }
 
 pub fn Day.new(seed: Int) -> Day {
+  claim result.seed == seed and result.ride_number == 1 and result.is_riding()
+  claim every passenger: Passenger {
+    result.haul_of(passenger) == Haul { shopping: 4, durians: 0 }
+  }
+
   Day { seed, ride_number: 1, ride: board(seed, 1), earlier: [Haul {}; seat_count] }
 }
 
@@ -60,7 +69,7 @@ pub fn Day.seat_of(self, passenger: Passenger) -> Seat {
 }
 
 pub fn Day.passenger_in(self, seat: Seat) -> Passenger {
-  claim @seat_of(result) == seat
+  claim every passenger: Passenger { (@seat_of(passenger) == seat) == (passenger == result) }
 
   Passenger.all[(seat - @ride_number - 1).floor_mod(seat_count)]
 }
@@ -120,6 +129,9 @@ pub proof fn rival_cannot_tell(a: Day, b: Day, seat: Seat) {
 // Does nothing in the middle of a ride, or after the last one.
 pub fn Day.board_next(edit self) {
   claim if old @is_riding() or old @is_over() { identical(self, old self) }
+  claim if not old @is_riding() and not old @is_over() {
+    @seed == old @seed and @ride_number == old @ride_number + 1 and @ride.legs.size == 1
+  }
 
   // A ride's winnings are counted once, however often this is called.
   claim every passenger: Passenger { @haul_of(passenger) == old @haul_of(passenger) }
@@ -134,24 +146,100 @@ pub fn Day.haul_before_ride(self, passenger: Passenger) -> Haul { @earlier[Int(p
 
 // This includes the present ride as soon as that's over.
 pub fn Day.haul_of(self, passenger: Passenger) -> Haul {
+  spec before = @haul_before_ride(passenger)
+  spec held = @ride.latest().deal.bags[@seat_of(passenger)]
+  spec was_searched = @ride.latest().searched == some(@seat_of(passenger))
+  claim if @is_riding() { result == before }
+
+  // The fine or the prize goes to whoever is holding the durian.
+  claim if not @is_riding() and held == :durian {
+    if was_searched {
+      result.shopping == 0 and result.durians == before.durians
+    } else {
+      result.shopping == before.shopping and result.durians == before.durians + 1
+    }
+  }
+
+  // Everyone else adds their own bag to their shopping, even if it was searched.
+  claim if not @is_riding() and held != :durian {
+    result.shopping == before.shopping + held.worth and result.durians == before.durians
+  }
+
+  claim never panics
+
   seat = @seat_of(passenger)
   @haul_before_ride(passenger).after(@ride.fate(), seat, @ride.latest().deal.bags[seat])
 }
 
 fn Day.hauls(self) -> [Haul; seat_count] {
+  claim every passenger: Passenger { result[Int(passenger)] == @haul_of(passenger) }
+
   [@haul_of(:you), @haul_of(:mei), @haul_of(:raj), @haul_of(:siti), @haul_of(:tan)]
 }
 
-pub fn Day.standings(self) -> List<Standing> { ranked(@hauls()) }
+pub fn Day.standings(self) -> List<Standing> {
+  claim is_ranking(result)
+  claim every standing in result { standing.haul == @haul_of(standing.passenger) }
 
-pub fn Day.standings_before_ride(self) -> List<Standing> { ranked(@earlier) }
+  ranked(@hauls())
+}
+
+pub fn Day.standings_before_ride(self) -> List<Standing> {
+  claim is_ranking(result)
+  claim every standing in result { standing.haul == @haul_before_ride(standing.passenger) }
+
+  ranked(@earlier)
+}
+
+// Everyone is listed once, the richest first, in the place after all those who have more.
+spec fn is_ranking(standings: [Standing]) -> Bool {
+  standings.size == seat_count
+    and (every passenger: Passenger { standings.count(it => it.passenger == passenger) == 1 })
+    and (every n in 1..standings.size {
+      dollars(standings[n - 1].haul) >= dollars(standings[n].haul)
+    })
+    and every standing in standings {
+      standing.place == 1 + standings.count(it => dollars(it.haul) > dollars(standing.haul))
+    }
+}
+
+spec fn dollars(haul: Haul) -> Int { haul.shopping + 15 * haul.durians }
 
 // The richest comes first. Passengers who tie share a place.
 fn ranked(hauls: [Haul; seat_count]) -> List<Standing> {
+  claim is_ranking(result)
+  claim every standing in result { standing.haul == hauls[Int(standing.passenger)] }
+
   standings = Passenger.all.map(passenger => {
     haul = hauls[Int(passenger)]
     Standing { passenger, place: 1 + hauls.count(other => other.total() > haul.total()), haul }
   })
 
-  standings.sorted_by(standing => standing.place)
+  prove every n in 0..seat_count {
+    standings[n].haul == hauls[n] and standings[n].place == place_among(hauls, hauls[n])
+  }
+
+  spec unsorted = standings
+  sorted = standings.sorted_by(standing => standing.place)
+  prove every standing in sorted { standing.place == place_among(hauls, standing.haul) }
+  prove every n in 1..seat_count { dollars(sorted[n - 1].haul) >= dollars(sorted[n].haul) } by {
+    richer_is_higher(hauls, Int(sorted[n].passenger), sorted[n - 1].haul)
+  }
+
+  prove every standing in sorted {
+    sorted.count(it => dollars(it.haul) > dollars(standing.haul))
+      == unsorted.count(it => dollars(it.haul) > dollars(standing.haul))
+  }
+
+  sorted
+}
+
+spec fn place_among(hauls: [Haul; seat_count], haul: Haul) -> Int {
+  1 + hauls.count(other => dollars(other) > dollars(haul))
+}
+
+proof fn richer_is_higher(hauls: [Haul; seat_count], n: Seat, other: Haul) {
+  claim if dollars(hauls[n]) > dollars(other) {
+    place_among(hauls, hauls[n]) < place_among(hauls, other)
+  }
 }

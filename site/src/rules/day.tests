@@ -65,7 +65,7 @@ test "passengers who tie share a place" {
     Haul { shopping: 0 },
     Haul { shopping: 9 },
   ]
-  standings = Day { ..Day(1), earlier: hauls }.standings()
+  standings = Day { ..Day(1), ride_number: 4, earlier: hauls }.standings()
   expect standings.map(it => (it.passenger.name, it.place))
     == [("mei", 1), ("raj", 1), ("tan", 3), ("you", 4), ("siti", 5)]
 }

@@ -7,7 +7,11 @@ import ./seats { Seat }
 // no conductor can get at it.
 pub data Haul { shopping: Int = 4, durians: Int = 0 }
 
-pub fn Haul.total(self) -> Int { @shopping + @durians * Bag.durian.worth }
+pub fn Haul.total(self) -> Int {
+  claim result == @shopping + 15 * @durians
+
+  @shopping + @durians * Bag.durian.worth
+}
 
 // The haul of the passenger who holds `bag` in `seat`, given how the ride stands.
 pub fn Haul.after(self, fate: Fate, seat: Seat, bag: Bag) -> Haul {
