@@ -95,6 +95,17 @@ pub fn tip(day: Day, seen: Sighting) -> Text? {
   }
 }
 
+// While a ride lasts, these sentences take nothing from the day but who sits where. The others that
+// are shown then aren't given the day at all.
+pub proof fn news_cannot_tell(a: Day, b: Day, seen: Sighting) {
+  require a.ride_number == b.ride_number
+  require seen.known[a.seat_of(:you)] is not none
+  require if seen.searched is some(seat) { seen.known[seat] is not none }
+  claim recap(a, seen) == recap(b, seen)
+  claim false_alarm(a, seen) == false_alarm(b, seen)
+  claim tip(a, seen) == tip(b, seen)
+}
+
 // How the ride ended.
 pub fn headline(day: Day) -> Text {
   me = day.seat_of(:you)

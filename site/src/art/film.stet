@@ -1,7 +1,7 @@
 // Plays out a leg. Each frame follows from the game and the time, so a leg can be skipped at any
 // point. Until the ride is over, the frames show only what's in the player's sightings.
 import ../rules/bags { Bag }
-import ../rules/day { Day }
+import ../rules/day { Day, look_alike_to_player, player_cannot_tell }
 import ../rules/route { stop_names }
 import ../rules/seats { Seat, seats }
 import ../rules/sightings { Sighting }
@@ -24,6 +24,16 @@ pub fn frame(day: Day, sightings: [Sighting], act: Act, time: F64) -> Scene {
     :searching => searching(day, latest, time)
     :waiting => if day.is_riding() { scene.waiting(day, latest) } else { ending(day, latest, time) }
   }
+}
+
+// Until the ride's ending is shown, every frame is the same on two days that look alike.
+pub proof fn frame_cannot_tell(a: Day, b: Day, act: Act, time: F64) {
+  require look_alike_to_player(a, b) and (act != :waiting or a.is_riding())
+  claim if frame(a, a.seen_by(:you), act, time) returns in_a {
+    if frame(b, b.seen_by(:you), act, time) returns in_b { identical(in_a, in_b) }
+  }
+
+  player_cannot_tell(a, b)
 }
 
 // This eases from 0 to 1 between two times.

@@ -41,3 +41,35 @@ test "every card is shown at the end, and there's confetti only for the player's
   caught = frame_of(staged([], [[:stay, :stay, :stay, :window, :stay]; 3]), :waiting, 1.0)
   expect caught.cards[2].x == caught.conductor.x and not caught.has_confetti
 }
+
+// The proof about frames leaves out any that panic, and counts a searched bag as seen all along.
+test "no frame of any leg gives a bag away early" (seed: Int, moves: [Move; 6]) {
+  var day = Day(seed)
+  for move in moves {
+    if not day.is_riding() { break }
+    day.play(move)
+    seen = day.latest_sighting()
+    known = day.seen_by(:you)[seen.number - 1].known[..] + seen.known_before_search
+    for tenths in 0..=32 {
+      time = F64(tenths) / 10.0
+      expect frame_of(day, :driving, time).cards
+        .all(card => card.bag is none or known.has(card.bag))
+      if seen.searched is none { continue }
+      expect frame_of(day, :searching, time).cards.map(card => card.bag)
+        == if time < 1.75 { seen.known_before_search } else { seen.known }
+    }
+  }
+}
+
+test "a search looks the same whatever is in the bag, until it's turned over" {
+  day = staged([], [airing, airing, airing])
+  innocent = day.latest_sighting()
+  var guilty = copy innocent
+  guilty.known[3] = :durian
+  for tenths in 0..=17 {
+    expect searching(day, guilty, F64(tenths) / 10.0)
+      == searching(day, innocent, F64(tenths) / 10.0)
+  }
+
+  expect searching(day, guilty, 1.8) != searching(day, innocent, 1.8)
+}

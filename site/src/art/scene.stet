@@ -44,6 +44,12 @@ const leg_length = 1500.0
 
 // The bus as it waits at a stop, as far as the player can tell.
 pub fn waiting(day: Day, seen: Sighting) -> Scene {
+  claim result.figures.size == seats.size and result.cards.size == seats.size
+  claim every seat in seats {
+    result.figures[seat].smell == F64(seen.smell[seat])
+      and result.cards[seat].bag == seen.known[seat]
+  }
+
   suspect = conductor.likeliest(seen.suspicion)
   Scene {
     ride_number: day.ride_number,

@@ -117,6 +117,19 @@ fn Day.rival_move(self, seat: Seat) -> Move {
   rivals.choose(rival, seat, @seen_by(rival), @ride.route, edit rng)
 }
 
+// Whether two days are on the same ride, and differ there only in what the player can't see. Their
+// seeds needn't be the same.
+pub spec fn look_alike_to_player(a: Day, b: Day) -> Bool {
+  a.ride_number == b.ride_number and look_alike(a.ride, b.ride, a.seat_of(:you))
+}
+
+pub proof fn player_cannot_tell(a: Day, b: Day) {
+  require look_alike_to_player(a, b)
+  claim a.seen_by(:you) == b.seen_by(:you) and a.is_riding() == b.is_riding()
+
+  hidden.passenger_cannot_tell(a.ride, b.ride, a.seat_of(:you))
+}
+
 // A rival makes the same move on any two days that look alike from their seat, given the same dice.
 pub proof fn rival_cannot_tell(a: Day, b: Day, seat: Seat) {
   require a.seed == b.seed and a.ride_number == b.ride_number
