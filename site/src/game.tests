@@ -1,5 +1,7 @@
+import json
 import test_tabs { BrowserTab, css, open_blank_tab, open_tab, wait }
 import ./app { make_move, open_day }
+import ./rules/journal { Journal, Step }
 import ./views/outcome { finish_day }
 
 with test_tabs
@@ -21,6 +23,26 @@ test "a second tab follows the first, even in the middle of its own leg" {
   make_move(second, "Stay put")
   wait(100ms)
   expect smells(first) == ["0", "24", "104", "86", "1"]
+}
+
+// The page runs as JavaScript and this test as native code, and the two have differed before.
+test "the page plays out a saved day just as the rules do here" {
+  set_time_limit(120s)
+  ride: List<Step> = [
+    :play(:window), :play(:swap(1)), :play(:stay), :play(:swap(3)), :play(:stay), :play(:window),
+    :board_next,
+  ]
+  tab = open_day(0)
+  for seed in 0..12 {
+    save = Journal { seed, steps: [ride; 5].flat_map(steps => steps) }
+    tab.store(:local, "journal", json.encode(save))
+    wait(100ms)
+    expected = save.replay()
+    expect tab.texts(css(".suspicion b"))
+      == expected.ride.latest().suspicion.map(level => "{level}")
+    expect tab.texts(css(".ranking :is(.who, b)"))
+      == expected.standings().flat_map(it => [it.passenger.label, "${it.haul.total()}"])
+  }
 }
 
 test "a link or a save that makes no sense starts a new day" {

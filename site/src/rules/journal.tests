@@ -15,7 +15,7 @@ test "a step that's out of turn is ignored" {
 
 // A save or a link has only a seed and the player's moves, so any change to the dice, the rivals or
 // the smell rewrites the days that people already have. If that's meant, update the number.
-test "a seed and the same moves give the day that they always have" {
+test "a seed and the same moves keep giving the same day" {
   moves: [Move; 4] = [:swap(1), :window, :stay, :swap(3)]
   var checksum = 0
   for seed in 0..100 {

@@ -101,7 +101,10 @@ fn hunch_from(seen: [Sighting]) -> Hunch {
 // makes it worth bluffing.
 fn evidence(seen: [Sighting], number: Int, seat: Seat) -> F64 {
   move = seen[number].moves[seat]
-  level = F64(seen[number].smell[seat]) * if move == some(Move.window) { 4.0 } else { 1.0 }
+
+  // Stet 56's JavaScript takes `move == some(Move.window)` to be true of any move, so this uses
+  // `is`.
+  level = F64(seen[number].smell[seat]) * if move is some(:window) { 4.0 } else { 1.0 }
   lingering = if number == 0 { 0.0 } else { 0.6 * F64(seen[number - 1].smell[seat]) }
   looks_guilty = move is some(:stay) or move is some(:window)
   (2.0 + max(level - lingering, 0.0)) * if looks_guilty { 1.6 } else { 1.0 }
