@@ -1,4 +1,7 @@
-import test_tabs { BrowserTab, css, open_blank_tab, wait }
+import test_tabs { BoundingBox, BrowserTab, TestColor, css, open_blank_tab, wait }
+import ./rules/day { Day }
+import ./rules/seats { seats }
+import ./rules/swaps { Move }
 
 with test_tabs
 
@@ -81,6 +84,96 @@ test "a double click makes one move, and a skipped leg doesn't cut the next one 
   tab.click("Stay put")
   wait(2s)
   expect tab.is_visible("Into the tunnel…")
+}
+
+// What a player or a screen reader could notice: the words, the marks, the chart and the cards.
+fn appearance(tab: BrowserTab) -> (Text, List<Int>, List<BoundingBox>, List<TestColor>) {
+  marks = ["*", "[class]", ".suspect", ".urgent", ".won", ".lost", ".swap", ".durian", ".aired"]
+  scale = tab.bounding_box(css("canvas")).width / 1100.0
+  (
+    tab.screen(),
+    marks.map(mark => tab.count(css(mark))),
+    tab.bounding_boxes(css(".trail *")),
+    seats.map(
+      seat => tab.color_at(css("canvas"), (230.0 + 160.0 * F64(seat)) * scale, 340.0 * scale)
+    ),
+  )
+}
+
+// The player stays put for four legs, which take in both tunnels and the first search.
+fn appearances(seed: Int) -> List<(Text, List<Int>, List<BoundingBox>, List<TestColor>)> {
+  tab = open_day(seed)
+  tab.set_reduced_motion(true)
+  wait(1s)
+  var all = [appearance(tab)].list()
+  for leg in 1..=4 {
+    tab.click("Stay put")
+    for _ in 0..if leg == 3 { 2 } else { 1 } {
+      wait(1500ms)
+      all.push(appearance(tab))
+      wait(2s)
+    }
+
+    wait(1s)
+    all.push(appearance(tab))
+  }
+
+  tab.close()
+  all
+}
+
+fn after_four_legs(seed: Int) -> Day {
+  var day = Day(seed)
+  for _ in 0..4 { day.play(:stay) }
+  day
+}
+
+// To find another pair, group a million seeds by their sightings after these four legs.
+test "the page is the same on two days that differ only in what the player can't see" {
+  set_time_limit(120s)
+  (one, other) = (802_122, 1_143_441)
+  (a, b) = (after_four_legs(one), after_four_legs(other))
+  expect a.seen_by(:you) == b.seen_by(:you) and a.ride.route == b.ride.route
+  expect a.ride.latest().deal.durian_seat() != b.ride.latest().deal.durian_seat()
+  expect [2, 4].all(leg => a.ride.legs[leg].partners != b.ride.legs[leg].partners)
+  expect appearances(one) == appearances(other)
+}
+
+fn label_of(day: Day, move: Move) -> Text {
+  match move {
+    :stay => "Stay put"
+    :window => "Open window"
+    :swap(seat) => "Swap with {day.passenger_in(seat).label}"
+  }
+}
+
+test "all day, the gauges, the player's bag and the hauls are the ride's own" {
+  set_time_limit(120s)
+  tab = open_day(23)
+  var day = Day(23)
+  while not day.is_over() {
+    if not day.is_riding() {
+      day.board_next()
+      tab.click("Next ride")
+      wait(1300ms)
+    }
+
+    me = day.seat_of(:you)
+    moves: [Move; 3] = [:stay, :swap((me + 1) % 5), :window]
+    move = moves[day.ride.legs.size % 3]
+    day.play(move)
+    make_move(tab, label_of(day, move))
+
+    leg = day.ride.latest()
+    expect tab.texts(css(".smell b")) == leg.smell.map(level => "{level}")
+    expect tab.texts(css(".suspicion b")) == leg.suspicion.map(level => "{level}")
+    if day.is_riding() {
+      expect tab.texts(css(".holding")) == [leg.deal.bags[me].label]
+    }
+
+    expect tab.texts(css(".ranking :is(.place, .who, b)"))
+      == day.standings().flat_map(it => ["{it.place}", it.passenger.label, "${it.haul.total()}"])
+  }
 }
 
 test "nothing that a restless player does breaks the page" {
