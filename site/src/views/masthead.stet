@@ -38,7 +38,9 @@ pub view Masthead() {
 }
 
 fn start_over() {
-  if not game.day.is_over() {
+  // The day is over as soon as its last move is made, but the player doesn't know until that's
+  // shown.
+  if not (game.is_ride_over and game.day.is_over()) {
     is_sure = await dialog.confirm(
       "Start a new day?",
       detail: "This day’s haul will be lost.",

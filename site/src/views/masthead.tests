@@ -1,5 +1,7 @@
-import test_tabs { css, role, wait }
+import json
+import test_tabs { css, open_blank_tab, role, wait }
 import ../app { make_move, open_day }
+import ../rules/journal { Journal }
 
 with test_tabs
 
@@ -25,6 +27,35 @@ test "starting over asks first, and works in the middle of a leg" {
   wait(5s)
   tab.reload()
   expect tab.count(css(".deed", text: "Just boarded")) == 5
+}
+
+// The player stays put all day, and one more move will end it.
+fn before_the_last_move(seed: Int) -> Journal {
+  var journal = Journal { seed }
+  while not journal.replay().is_over() {
+    journal.steps.push(if journal.replay().is_riding() { :play(:stay) } else { :board_next })
+  }
+
+  _ = journal.steps.pop()
+  journal
+}
+
+test "starting over asks first until the day's ending has been shown" {
+  journal = before_the_last_move(1)
+
+  // The ride ends at its first check, which the player can't know until the bag is opened.
+  expect journal.replay().ride.legs.size == 3
+  tab = open_blank_tab()
+  tab.set_frame_rate(2)
+  tab.store(:local, "journal", json.encode(journal))
+  tab.visit("/")
+  tab.click("Stay put")
+  tab.click("Start a new day")
+  tab.click("Keep riding")
+  tab.click("Skip")
+  expect tab.is_visible("Final results")
+  tab.click("Start a new day")
+  expect tab.is_visible("Ride 1 of 5") and not tab.is_visible(role(:dialog))
 }
 
 test "muting lasts through a reload" {
