@@ -22,6 +22,12 @@ pub spec fn is_pairing(partners: Partners) -> Bool {
   every seat in 0..seat_count { partners[partners[seat]] == seat }
 }
 
+// Whether there's a swap of `a` with `b`, which is tried before one of `c` with `d`.
+spec fn comes_before(a: Seat, b: Seat, c: Seat, d: Seat) -> Bool {
+  a != b
+    and (distance(a, b) < distance(c, d) or (distance(a, b) == distance(c, d) and a + b < c + d))
+}
+
 pub fn pair_up(moves: Moves) -> Partners {
   // A swap has two sides, so no bag is lost, copied or moved twice.
   claim is_pairing(result)
@@ -43,6 +49,17 @@ pub fn pair_up(moves: Moves) -> Partners {
       if target != seat and moves[seat] == :swap(target) and moves[target] != :stay {
         0 < distance(seat, result[seat]) <= distance(seat, target)
           or 0 < distance(target, result[target]) <= distance(seat, target)
+      }
+    }
+  }
+
+  // If that other swap is just as far, it's nearer the front.
+  claim every seat in seats {
+    every target in seats {
+      if target != seat and moves[seat] == :swap(target) and moves[target] != :stay {
+        result[seat] == target
+          or comes_before(seat, result[seat], seat, target)
+          or comes_before(target, result[target], seat, target)
       }
     }
   }
