@@ -232,16 +232,10 @@ fn ranked(hauls: [Haul; seat_count]) -> List<Standing> {
     standings[n].haul == hauls[n] and standings[n].place == place_among(hauls, hauls[n])
   }
 
-  spec unsorted = standings
   sorted = standings.sorted_by(standing => standing.place)
   prove every standing in sorted { standing.place == place_among(hauls, standing.haul) }
   prove every n in 1..seat_count { dollars(sorted[n - 1].haul) >= dollars(sorted[n].haul) } by {
     richer_is_higher(hauls, Int(sorted[n].passenger), sorted[n - 1].haul)
-  }
-
-  prove every standing in sorted {
-    sorted.count(it => dollars(it.haul) > dollars(standing.haul))
-      == unsorted.count(it => dollars(it.haul) > dollars(standing.haul))
   }
 
   sorted

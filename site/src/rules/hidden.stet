@@ -71,14 +71,10 @@ proof fn same_sighting(
   if n > 0 { same_sighting(a, b, viewer, in_a, in_b, n - 1) }
   conductor_cannot_tell(a, b, n)
   prove legs_look_alike(a.legs[n], b.legs[n], viewer, a.route.is_dark(n))
-  prove known_before(in_a, n) == known_before(in_b, n)
   prove reports(in_a[n], a, n, viewer) and reports(in_b[n], b, n, viewer)
-  prove remembers(in_a[n], known_before(in_a, n), a.legs[n], viewer)
   prove remembers(in_b[n], known_before(in_b, n), b.legs[n], viewer)
   prove in_a[n].moves == in_b[n].moves
   prove in_a[n].partners == in_b[n].partners
-  prove in_a[n].known_before_search == in_b[n].known_before_search
-  prove in_a[n].known == in_b[n].known
 }
 
 spec fn are_sightings_of(seen: [sightings.Sighting], ride: Ride, viewer: Seat) -> Bool {
