@@ -29,34 +29,69 @@ day's deals, in place of the day that was being played.
 
 ## The rules that it keeps
 
-These are proved for every ride, by the claims in site/src/rules.
+These are proved for every ride, by the claims in site/src/rules unless another file is named.
 
-- **There's exactly one durian until it's confiscated or carried off,** and none after that. Bags
-  move only by swaps. It's confiscated just when its seat is searched, and carried off just when its
-  holder reaches the last stop and isn't searched there. No move changes a ride after that.
-- **Smell comes only from seats where the durian has been.** The smell at a seat is the sum of the
-  whiffs there. Each whiff began at the seat that held the durian before that stop's swaps, has
-  spread by at most a seat a stop, and never holds more than leaked. How much drifts, fades and goes
-  out of a window is only tested, against a plain model.
+- **There's exactly one durian until it's confiscated or carried off,** and none after that. Each of
+  the other four bags is there once too. Bags move only by swaps. The durian is confiscated just
+  when its seat is searched, and carried off just when its holder reaches the last stop and isn't
+  searched there. No move changes a ride after that.
+- **Smell comes only from seats where the durian has been.** At each stop it leaks a whiff of 128 at
+  the seat that held it before the swaps. Of each whiff at a seat, 3/8 stays and 3/8 moves a seat
+  downwind, and an open window keeps a quarter of that, rounded down. A seat's smell is the sum of
+  its whiffs. So the seat that leaked always reads at least 48, or 12 by an open window, and a window
+  changes no other seat's reading at that stop.
 - **The conductor chooses from the smell and the visible swaps alone.** His suspicion is a fixed
-  formula of those two, and he searches the seat where it's highest. He doesn't even use what he
-  found in an earlier search. Which stops have a check or a tunnel is only tested.
+  formula of those two, and at the third and sixth stops he searches the seat where it's highest.
+  Two rides that agree in those get the same searches, whatever is in the bags. He doesn't even use
+  what he found in an earlier search.
+- For every seed, each route has one tunnel in legs 1 to 3, and one in legs 4 to 6.
 - Nobody who stays put loses their bag, and no swap happens unless one side asked for it. A swap
-  fails only if its target stays put, or one side has another that's no further to reach.
-- A passenger always knows their own bag, and is never wrong about one that they remember.
-- The scoring function takes shopping only from whoever is caught, takes all of it, and gives a
-  durian to whoever carries it off. Boarding the next ride changes nobody's haul. The prices, the
-  ranking and giving each passenger their own seat's result are only tested.
+  fails only if its target stays put, or one side has another that's shorter, or as short and nearer
+  the front.
+- A passenger's sightings have the ride's own smell, suspicion and search. They always know their
+  own bag, remember just those that they could follow, and are never wrong about one.
+- When a ride ends, whoever holds the durian loses all their shopping if they were searched, and
+  otherwise gets $15 for good. Everyone else adds the price of their own bag. Boarding the next ride
+  changes nobody's haul, and nobody is ever in debt. The standings list everyone once, with their own
+  haul, the richest first, and ties share a place. The other four prices are only tested.
 
-The rest is only tested: that tunnels hide swaps from you and the rivals, the rivals' habits, saving
-and two tabs, the keys, and what the page says and draws. Page tests read back the gauges, the
-hauls, the chart and a few of the canvas's pixels. Nothing checks how the sound sounds.
+### What stays hidden
+
+Two rides *look alike* to a passenger if they have the same route, smell and moves in the light, and
+the passenger held the same bags and saw the same ones searched. In a tunnel, all that has to agree
+is their own move and swap, who opened a window, who reached for their bag, and whether the one that
+they reached for was held tight. For any two such rides, it's proved that:
+
+- The passenger's sightings are the same (rules/hidden.stet).
+- A rival makes the same move, given the same dice, whatever the player is about to do
+  (rules/day.stet).
+- The player's recap, tip and report of a search are the same (words.stet).
+- Each frame has the same figures, cards and speech, until the ending is shown (art/film.stet). That
+  leaves out a frame that panics, and counts a searched bag as seen for its whole leg.
+
+The proofs stop there. The views can read the whole day, so it's only tested that they give nothing
+away, on one pair of look-alike days. It's also only tested that a leg's outcome is held back until
+it has been acted out, and a searched bag until it's turned over. Nothing is hidden from a player
+who runs the rules on the seed, which is in the save and the link.
+
+### What's only tested
+
+- That every deal and route comes up, and the rivals' habits.
+- That a seed and the same moves keep giving the same day, which saves and links rely on.
+- Saving and two tabs, the keys, and what the page says and draws. Page tests read back the gauges,
+  the hauls, the chart and a few of the canvas's pixels.
+- That the page's JavaScript does what the source says. Stet 56 miscompiles one kind of comparison
+  (see `evidence` in rules/rivals.stet), so a page test replays twelve days beside the native rules.
+  `stet test --js` runs the other tests as JavaScript, and isn't part of the gate.
+
+Nothing checks the sound, either for how it sounds or for what it gives away.
 
 ## The code
 
 | In site/src | What's there |
 |-|-|
 | rules/ | The game, with no vars or views. A rival is handed its own sightings, and never the ride. |
+| rules/hidden.stet, rules/proofs/ | Proofs, which never run. |
 | game.stet | The state, which is a seed and a list of moves, and what the player has been shown of it. |
 | art/ | scene.stet and film.stet work out each frame as plain values, and the others paint it. |
 | views/, words.stet | The markup round the canvas, and its sentences. |
