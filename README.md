@@ -60,7 +60,7 @@ These are proved for every ride, by the claims in site/src/rules unless another 
 Two rides *look alike* to a passenger if they have the same route, smell and moves in the light, and
 the passenger held the same bags and saw the same ones searched. In a tunnel, all that has to agree
 is their own move and swap, who opened a window, who reached for their bag, and whether the one that
-they reached for was held tight. For any two such rides, it's proved that:
+they reached for was held tight. For any two such rides with the same seating, it's proved that:
 
 - The passenger's sightings are the same (rules/hidden.stet).
 - A rival makes the same move, given the same dice, whatever the player is about to do
