@@ -1,5 +1,5 @@
 import json
-import test_tabs { BrowserTab, css, open_blank_tab, open_tab, wait }
+import test_tabs { BrowserTab, css, open_blank_tab, open_tab, role, wait }
 import ./app { make_move, open_day }
 import ./rules/journal { Journal, Step }
 import ./views/outcome { finish_day }
@@ -23,6 +23,16 @@ test "a second tab follows the first, even in the middle of its own leg" {
   make_move(second, "Stay put")
   wait(100ms)
   expect smells(first) == ["0", "24", "104", "86", "1"]
+}
+
+test "opening a day's link again asks before it throws the moves away" {
+  tab = open_day(10)
+  make_move(tab, "Stay put")
+  tab.visit("/?day=10")
+  expect tab.is_visible(role(:dialog))
+  tab.click("Keep riding")
+  tab.reload()
+  expect smells(tab) == ["0", "66", "84", "18", "0"] and not tab.is_visible(role(:dialog))
 }
 
 // The page runs as JavaScript and this test as native code, and the two have differed before.
