@@ -1,5 +1,7 @@
+import json
 import test_tabs { BoundingBox, BrowserTab, TestColor, css, open_blank_tab, wait }
 import ./rules/day { Day }
+import ./rules/journal { Journal }
 import ./rules/seats { seats }
 import ./rules/swaps { Move }
 
@@ -11,6 +13,14 @@ pub fn open_day(seed: Int) -> BrowserTab {
   tab = open_blank_tab()
   tab.set_frame_rate(2)
   tab.visit("/?day={seed}")
+  tab
+}
+
+pub fn open_saved(journal: Journal) -> BrowserTab {
+  tab = open_blank_tab()
+  tab.set_frame_rate(2)
+  tab.store(:local, "journal", json.encode(journal))
+  tab.visit("/")
   tab
 }
 

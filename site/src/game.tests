@@ -1,6 +1,6 @@
 import json
 import test_tabs { BrowserTab, css, open_blank_tab, open_tab, role, wait }
-import ./app { make_move, open_day }
+import ./app { make_move, open_day, open_saved }
 import ./rules/journal { Journal, Step }
 import ./views/outcome { finish_day }
 
@@ -33,6 +33,67 @@ test "opening a day's link again asks before it throws the moves away" {
   tab.click("Keep riding")
   tab.reload()
   expect smells(tab) == ["0", "66", "84", "18", "0"] and not tab.is_visible(role(:dialog))
+}
+
+type Progress = untouched | mid_ride | between_rides | finished
+
+// A day on which the player has stayed put all the way to that point.
+fn played(seed: Int, progress: Progress) -> Journal {
+  var kept = Journal { seed }
+  loop {
+    replayed = kept.replay()
+    has_arrived = match progress {
+      :untouched => true
+      :mid_ride => replayed.ride.legs.size == 3
+      :between_rides => not replayed.is_riding()
+      :finished => replayed.is_over()
+    }
+
+    if has_arrived { return kept }
+    kept.steps.push(if replayed.is_riding() { :play(:stay) } else { :board_next })
+  }
+}
+
+fn saved_day(tab: BrowserTab) -> Journal {
+  json.decode<Journal>(tab.stored(:local, "journal") else panic("no day is saved"))
+}
+
+fn shows(tab: BrowserTab, kept: Journal) -> Bool {
+  replayed = kept.replay()
+  tab.is_visible("Ride {replayed.ride_number} of 5")
+    and tab.texts(css(".suspicion b")) == replayed.ride.latest().suspicion.map(level => "{level}")
+}
+
+type Answer = yes | no | escape | walk_away
+
+test "however the page is opened, an unfinished day is given up only for a yes" (
+  seed: Int,
+  progress: Progress,
+  link: Int?,
+  answer: Answer,
+) {
+  set_time_limit(120s)
+  before = played(seed, progress)
+  tab = open_saved(before)
+  tab.visit(if link is some(linked) { "/?day={linked}" } else { "/" })
+  has_something_to_lose = progress is :mid_ride | :between_rides
+  is_asked = tab.is_visible(role(:dialog))
+  expect is_asked == (link is not none and has_something_to_lose)
+  if is_asked {
+    match answer {
+      :yes => tab.click("New day")
+      :no => tab.click("Keep riding")
+      :escape => tab.press("escape")
+      :walk_away => tab.visit("/")
+    }
+  }
+
+  after = match link {
+    some(linked) if not is_asked or answer == :yes => Journal { seed: linked }
+    else => before
+  }
+
+  expect saved_day(tab) == after and shows(tab, after) and tab.address() == "/"
 }
 
 // The page runs as JavaScript and this test as native code, and the two have differed before.
