@@ -25,7 +25,7 @@ it ends the ride and costs all your other shopping, which starts at $4. Any othe
 to that shopping. After each ride, the chart shows where the durian really went.
 
 Escape skips an animation. The day is saved at every move. A link such as `/?day=10` starts that
-day's deals, in place of the day that was being played.
+day's deals, and asks first if that would give up an unfinished day.
 
 ## The rules that it keeps
 

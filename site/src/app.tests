@@ -12,6 +12,7 @@ with test_tabs
 pub fn open_day(seed: Int) -> BrowserTab {
   tab = open_blank_tab()
   tab.set_frame_rate(2)
+  tab.store(:local, "journal", none)
   tab.visit("/?day={seed}")
   tab
 }

@@ -2,6 +2,7 @@
 // read `seen` and `now`, which hold back whatever the player hasn't been shown yet.
 import router
 import storage
+import widgets/dialog
 import ./art/film { Act }
 import ./rules/journal { Journal, Step }
 import ./rules/swaps { Move }
@@ -12,10 +13,7 @@ const seed_count = 1_000_000
 live saved = storage.slot("journal", Journal { seed: 0 }, on.outside_change: follow_other_tab())
 live best = storage.slot("best-haul", 0)
 
-var journal = match linked_seed() {
-  some(seed) => Journal { seed }
-  none => @saved.found else Journal { seed: Random.below(seed_count) }
-}
+var journal = @saved.found else Journal { seed: Random.below(seed_count) }
 
 pub var act = Act.waiting
 var act_began = Clock.monotonic()
@@ -39,13 +37,28 @@ pub live is_ride_over = @act == :waiting and not @day.is_riding()
 
 pub live standings = if @is_ride_over { @day.standings() } else { @day.standings_before_ride() }
 
-// A link can name the day to play.
-fn linked_seed() -> Int? { router.query("day")?.to_int() }
+// A link can name the day to play. It's then taken out of the address, or a reload would start that
+// day again.
+task open_first_day {
+  if router.query("day")?.to_int() is some(seed) {
+    has_nothing_to_lose = @journal.steps.is_empty() or @day.is_over()
+    if has_nothing_to_lose or await agrees_to_give_up("Start the day in this link?") {
+      @journal = Journal { seed }
+    }
 
-// The link is taken out of the address, or a reload would start its day again.
-task keep_first_day {
+    router.replace("/")
+  }
+
   @saved.set(@journal)
-  if linked_seed() is not none { router.replace("/") }
+}
+
+pub fn agrees_to_give_up(question: Str) -> Bool {
+  await dialog.confirm(
+    question,
+    detail: "This day’s haul will be lost.",
+    accept: "New day",
+    decline: "Keep riding",
+  )
 }
 
 fn follow_other_tab() {

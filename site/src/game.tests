@@ -66,34 +66,38 @@ fn shows(tab: BrowserTab, kept: Journal) -> Bool {
 
 type Answer = yes | no | escape | walk_away
 
-test "however the page is opened, an unfinished day is given up only for a yes" (
-  seed: Int,
-  progress: Progress,
-  link: Int?,
-  answer: Answer,
-) {
+fn give(tab: BrowserTab, answer: Answer) {
+  match answer {
+    :yes => tab.click("New day")
+    :no => tab.click("Keep riding")
+    :escape => tab.press("escape")
+    :walk_away => tab.visit("/")
+  }
+}
+
+test "however the page is opened, an unfinished day is given up only for a yes" {
   set_time_limit(120s)
-  before = played(seed, progress)
+  progress = each(Progress.untouched, :mid_ride, :between_rides, :finished)
+  before = played(10, progress)
   tab = open_saved(before)
-  tab.visit(if link is some(linked) { "/?day={linked}" } else { "/" })
-  has_something_to_lose = progress is :mid_ride | :between_rides
-  is_asked = tab.is_visible(role(:dialog))
-  expect is_asked == (link is not none and has_something_to_lose)
-  if is_asked {
-    match answer {
-      :yes => tab.click("New day")
-      :no => tab.click("Keep riding")
-      :escape => tab.press("escape")
-      :walk_away => tab.visit("/")
+  for link in [none, some(10), some(23)] {
+    is_asked = link is not none and progress is :mid_ride | :between_rides
+    for answer in Answer.all {
+      if not is_asked and answer != :yes { continue }
+      tab.store(:local, "journal", json.encode(before))
+      tab.visit(if link is some(linked) { "/?day={linked}" } else { "/" })
+      expect tab.is_visible(role(:dialog)) == is_asked
+      if is_asked { give(tab, answer) }
+
+      after = if link is some(linked) and answer == :yes {
+        Journal { seed: linked }
+      } else {
+        before
+      }
+
+      expect saved_day(tab) == after and shows(tab, after) and tab.address() == "/"
     }
   }
-
-  after = match link {
-    some(linked) if not is_asked or answer == :yes => Journal { seed: linked }
-    else => before
-  }
-
-  expect saved_day(tab) == after and shows(tab, after) and tab.address() == "/"
 }
 
 // The page runs as JavaScript and this test as native code, and the two have differed before.

@@ -1,6 +1,5 @@
 // The title, and the buttons that aren't moves.
 import icons { Icon }
-import widgets/dialog
 import ../game
 import ../rules/day { ride_count }
 import ../sound
@@ -40,15 +39,6 @@ pub view Masthead() {
 fn start_over() {
   // The day is over as soon as its last move is made, but the player doesn't know until that's
   // shown.
-  if not (game.is_ride_over and game.day.is_over()) {
-    is_sure = await dialog.confirm(
-      "Start a new day?",
-      detail: "This day’s haul will be lost.",
-      accept: "New day",
-      decline: "Keep riding",
-    )
-    if not is_sure { return }
-  }
-
-  game.new_day()
+  has_ended = game.is_ride_over and game.day.is_over()
+  if has_ended or await game.agrees_to_give_up("Start a new day?") { game.new_day() }
 }
