@@ -25,6 +25,14 @@ test "a second tab follows the first, even in the middle of its own leg" {
   expect smells(first) == ["0", "24", "104", "86", "1"]
 }
 
+test "a tab that slept through another's moves doesn't undo them" {
+  tab = open_day(10)
+  elsewhere = played(10, :between_rides)
+  tab.store(:local, "journal", json.encode(elsewhere), is_heard: false)
+  tab.click("Open window")
+  expect saved_day(tab) == elsewhere and tab.is_visible("You were caught with the durian!")
+}
+
 test "opening a day's link again asks before it throws the moves away" {
   tab = open_day(10)
   make_move(tab, "Stay put")
