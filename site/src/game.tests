@@ -108,6 +108,38 @@ test "however the page is opened, an unfinished day is given up only for a yes" 
   }
 }
 
+// Each way of changing the day, as the point at which it's offered and the buttons to press.
+const changes: List<(Progress, List<Text>)> = [
+  (:mid_ride, ["Stay put"]),
+  (:mid_ride, ["Swap with Mr Tan"]),
+  (:mid_ride, ["Start a new day", "New day"]),
+  (:between_rides, ["Next ride"]),
+  (:finished, ["Start a new day"]),
+  (:finished, ["Final results", "Play another day"]),
+]
+
+test "whatever is done in a tab that has fallen behind, it catches up and overwrites nothing" {
+  set_time_limit(120s)
+  (progress, buttons) = changes[each(0..changes.size)]
+  tab = open_day(10)
+  for elsewhere in [played(23, :mid_ride), played(10, :between_rides), played(10, :finished)] {
+    behind = played(10, progress)
+    if elsewhere == behind { continue }
+    tab.store(:local, "journal", json.encode(behind))
+    tab.reload()
+    for index, button in buttons {
+      if index == buttons.size - 1 {
+        tab.store(:local, "journal", json.encode(elsewhere), is_heard: false)
+      }
+
+      tab.click(button)
+    }
+
+    expect saved_day(tab) == elsewhere and shows(tab, elsewhere)
+    expect not tab.is_visible(role(:dialog))
+  }
+}
+
 // The page runs as JavaScript and this test as native code, and the two have differed before.
 test "the page plays out a saved day just as the rules do here" {
   set_time_limit(120s)
