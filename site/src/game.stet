@@ -40,16 +40,14 @@ pub live standings = if @is_ride_over { @day.standings() } else { @day.standings
 // A link can name the day to play. It's then taken out of the address, or a reload would start that
 // day again.
 task open_first_day {
-  if router.query("day")?.to_int() is some(seed) {
-    has_nothing_to_lose = @journal.steps.is_empty() or @day.is_over()
-    if has_nothing_to_lose or await agrees_to_give_up("Start the day in this link?") {
-      @journal = Journal { seed }
-    }
-
-    router.replace("/")
+  _ = change_to(@journal)
+  seed = router.query("day")?.to_int() else return
+  has_nothing_to_lose = @journal.steps.is_empty() or @day.is_over()
+  if has_nothing_to_lose or await agrees_to_give_up("Start the day in this link?") {
+    _ = change_to(Journal { seed })
   }
 
-  @saved.set(@journal)
+  router.replace("/")
 }
 
 pub fn agrees_to_give_up(question: Str) -> Bool {
@@ -66,33 +64,43 @@ fn follow_other_tab() {
   skip()
 }
 
-fn record(step: Step) {
-  @journal.steps.push(step)
+// Every change to the day is made and saved here. A tab that was asleep may have missed another's
+// moves, and then it catches up in place of making the change, and returns false.
+fn change_to(take next: Journal) -> Bool {
+  shown = copy @journal
+  @saved.read_again()
+  if @saved.found is some(newest) and newest != shown {
+    follow_other_tab()
+    return false
+  }
+
+  @journal = next
   @saved.set(@journal)
+  true
+}
+
+fn record(step: Step) -> Bool {
+  if not change_to(Journal { ..@journal, steps: @journal.steps + [step] }) { return false }
   if @day.is_over() {
     total = @day.haul_of(:you).total()
     @best.change(it => it = max(it, total))
   }
+
+  true
 }
 
 pub fn seconds_into_act() -> F64 { F64((Clock.monotonic() - @act_began).ms()) / 1000.0 }
 
 pub fn play(move: Move) {
-  if not @can_move { return }
-  record(:play(move))
-  act_out_leg()
+  if @can_move and record(:play(move)) { act_out_leg() }
 }
 
 pub fn next_ride() {
-  if not @is_ride_over or @day.is_over() { return }
-  record(:board_next)
-  deal()
+  if @is_ride_over and not @day.is_over() and record(:board_next) { deal() }
 }
 
 pub fn new_day() {
-  @journal = Journal { seed: Random.below(seed_count) }
-  @saved.set(@journal)
-  deal()
+  if change_to(Journal { seed: Random.below(seed_count) }) { deal() }
 }
 
 pub fn skip() {

@@ -122,7 +122,13 @@ test "whatever is done in a tab that has fallen behind, it catches up and overwr
   set_time_limit(120s)
   (progress, buttons) = changes[each(0..changes.size)]
   tab = open_day(10)
-  for elsewhere in [played(23, :mid_ride), played(10, :between_rides), played(10, :finished)] {
+  forked = Journal { seed: 10, steps: [:play(:stay), :play(:window)] }
+  for elsewhere in [
+    forked,
+    played(23, :mid_ride),
+    played(10, :between_rides),
+    played(10, :finished),
+  ] {
     behind = played(10, progress)
     if elsewhere == behind { continue }
     tab.store(:local, "journal", json.encode(behind))

@@ -30,7 +30,9 @@ pub view Outcome() {
       <Icon name={icons.arrow_right}/>
     </button>
   </section>
-  if @shows_results { <Results on.close={@shows_results = false}/> }
+
+  // Another tab may have moved on to a day that has no results yet.
+  if @shows_results and game.day.is_over() { <Results on.close={@shows_results = false}/> }
 }
 
 view Results(on.close) {
