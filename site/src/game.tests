@@ -33,6 +33,16 @@ test "a tab that slept through another's moves doesn't undo them" {
   expect saved_day(tab) == elsewhere and tab.is_visible("You were caught with the durian!")
 }
 
+test "a deal that another tab cut short doesn't give away the next leg's ending" {
+  tab = open_saved(played(10, :between_rides))
+  tab.click("Next ride")
+  tab.store(:local, "journal", json.encode(played(10, :mid_ride)))
+  wait(100ms)
+  tab.click("Stay put")
+  wait(2s)
+  expect tab.texts(css(".recap, #outcome h2")) == ["On to Ferry Pier…"]
+}
+
 test "opening a day's link again asks before it throws the moves away" {
   tab = open_day(10)
   make_move(tab, "Stay put")
