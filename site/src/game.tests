@@ -156,6 +156,31 @@ test "whatever is done in a tab that has fallen behind, it catches up and overwr
   }
 }
 
+test "whatever was interrupted before it, a leg is acted out in full before its ending shows" {
+  set_time_limit(120s)
+  (progress, buttons) = changes[each(0..changes.size)]
+  tab = open_day(10)
+  for pause in [0ms, 3500ms] {
+    tab.store(:local, "journal", json.encode(played(10, progress)))
+    tab.reload()
+    for button in buttons { tab.click(button) }
+    wait(pause)
+    tab.store(:local, "journal", json.encode(played(10, :mid_ride)))
+    wait(100ms)
+
+    // The drive and the search each take 3.2 seconds.
+    tab.click("Stay put")
+    for second in 1..=7 {
+      wait(1s)
+      expect tab.texts(css(".news p, #outcome h2")).last() == match second {
+        1..=3 => "On to Ferry Pier…"
+        4..=6 => "Bag check!"
+        else => "You were caught with the durian!"
+      }
+    }
+  }
+}
+
 // The page runs as JavaScript and this test as native code, and the two have differed before.
 test "the page plays out a saved day just as the rules do here" {
   set_time_limit(120s)
