@@ -92,40 +92,42 @@ fn record(step: Step) -> Bool {
 pub fn seconds_into_act() -> F64 { F64((Clock.monotonic() - @act_began).ms()) / 1000.0 }
 
 pub fn play(move: Move) {
-  if @can_move and record(:play(move)) { act_out_leg() }
+  if @can_move and record(:play(move)) { act_out(:leg) }
 }
 
 pub fn next_ride() {
-  if @is_ride_over and not @day.is_over() and record(:board_next) { deal() }
+  if @is_ride_over and not @day.is_over() and record(:board_next) { act_out(:deal) }
 }
 
 pub fn new_day() {
-  if change_to(Journal { seed: Random.below(seed_count) }) { deal() }
+  if change_to(Journal { seed: Random.below(seed_count) }) { act_out(:deal) }
 }
 
 pub fn skip() {
-  act_out_leg.stop()
+  act_out.stop()
   begin(:waiting)
 }
 
-// No move can be made during the deal, so a double click on "Next ride" doesn't make one.
-action deal() {
+// No move can be made during a deal, so a double click on "Next ride" doesn't make one.
+type Episode = deal | leg
+
+// This is the only action, so that no timer outlives a skip or the start of the next episode.
+action act_out(episode: Episode) {
   restart if running
 
-  act_out_leg.stop()
-  begin(:dealing)
-  await sleep(film.dealing_time)
-  begin(:waiting)
-}
-
-action act_out_leg() {
-  restart if running
-
-  begin(:driving)
-  await sleep(film.driving_time)
-  if @day.ride.latest().searched is not none {
-    begin(:searching)
-    await sleep(film.searching_time)
+  match episode {
+    :deal => {
+      begin(:dealing)
+      await sleep(film.dealing_time)
+    }
+    :leg => {
+      begin(:driving)
+      await sleep(film.driving_time)
+      if @day.ride.latest().searched is not none {
+        begin(:searching)
+        await sleep(film.searching_time)
+      }
+    }
   }
 
   begin(:waiting)
