@@ -16,3 +16,23 @@ test "the window's button holds its words on the narrowest phone" {
   button = tab.bounding_box("Open window")
   expect tab.bounding_boxes(css("[aria-label='Open window'] > *")).all(it => is_inside(it, button))
 }
+
+test "every control holds what's in it, in a window of any shape" {
+  set_time_limit(120s)
+  tab = open_day(10)
+  var spills = List<Text>()
+  for height in [600, 900] {
+    for width in [280, 320, 340, 360, 480, 640, 700, 1000, 1280] {
+      tab.resize(width, height)
+      for control in ["header button", ".plate", ".plate button", ".move"] {
+        boxes = tab.bounding_boxes(css(control))
+        parts = tab.bounding_boxes(css("{control} > :not(.sr-only)"))
+        if not parts.all(part => boxes.any(box => is_inside(part, box))) {
+          spills.push("{control} at {width} by {height}")
+        }
+      }
+    }
+  }
+
+  expect spills == []
+}
