@@ -16,7 +16,8 @@
 .move {
   flex-direction: column;
   gap: 3px;
-  height: 80px;
+  height: auto;
+  min-height: 80px;
   padding: 6px 10px;
   border: 0;
   background: var(--primary);
@@ -32,11 +33,11 @@
 @media (height < 740px) {
   .controls { grid-template-columns: 1fr 150px 128px; min-height: 84px; padding-block: 6px; font-size: 0.85rem }
   .recap { font-size: 0.95rem }
-  .move { height: 68px }
+  .move { min-height: 68px }
 }
 
 @container (width < 620px) {
-  .controls { grid-template-columns: 1fr 1fr; padding: 10px }
+  .controls { grid-template-columns: 1fr 1fr; align-items: stretch; padding: 10px }
   .news { grid-column: 1 / -1; order: 1; min-height: 4.5em; align-items: start; justify-content: space-between }
-  .move { height: 68px }
+  .move { min-height: 68px }
 }

@@ -56,5 +56,5 @@ button:hover { filter: brightness(1.12) }
   .deed { min-height: 2.5em }
   .holding { font-size: min(2.5cqw, 0.7rem) }
   button, .holding { min-height: 42px }
-  button { gap: 2px; font-size: 0.75rem }
+  button { gap: 2px; font-size: min(3.7cqw, 0.75rem) }
 }
