@@ -96,23 +96,32 @@ pub fn Day.play(edit self, move: Move) {
   claim if not old @is_riding() { identical(self, old self) }
   claim if old @is_riding() {
     @ride.legs == old @ride.legs + [@ride.latest()] and every seat in seats {
-      @ride.latest().moves[seat]
-        == if seat == @seat_of(:you) { move } else { (old self).rival_move(seat) }
+      rivals_move = (old self).rival_move(seat, (old self).rival_dice(seat))
+      @ride.latest().moves[seat] == if seat == @seat_of(:you) { move } else { rivals_move }
     }
   }
 
   if not @is_riding() { return }
   var rng = dice(@seed, @ride_number, @ride.legs.size)
   gust = draw_gust(edit rng)
-  moves = by_seat(seat => if seat == @seat_of(:you) { move } else { @rival_move(seat) })
+  moves = by_seat(seat => if seat == @seat_of(:you) {
+    move
+  } else {
+    @rival_move(seat, @rival_dice(seat))
+  })
+
   @ride.advance(moves, gust)
 }
 
 // The leg's first roll is for the gust, and then each rival has one, from the front. So no rival's
 // roll depends on what another was thinking.
-fn Day.rival_move(self, seat: Seat) -> Move {
+fn Day.rival_dice(self, seat: Seat) -> random.Rng {
   rolls_before = if seat < @seat_of(:you) { 1 + seat } else { seat }
-  var rng = dice_after(@seed, @ride_number, @ride.legs.size, rolls_before)
+  dice_after(@seed, @ride_number, @ride.legs.size, rolls_before)
+}
+
+fn Day.rival_move(self, seat: Seat, rolls: random.Rng) -> Move {
+  var rng = copy rolls
   rival = @passenger_in(seat)
   rivals.choose(rival, seat, @seen_by(rival), @ride.route, edit rng)
 }
@@ -131,10 +140,13 @@ pub proof fn player_cannot_tell(a: Day, b: Day) {
 }
 
 // A rival makes the same move on any two days that look alike from their seat, given the same dice.
-pub proof fn rival_cannot_tell(a: Day, b: Day, seat: Seat) {
-  require a.seed == b.seed and a.ride_number == b.ride_number
-  require look_alike(a.ride, b.ride, seat)
-  claim a.rival_move(seat) == b.rival_move(seat)
+// The seeds may differ, or a rival could find the durian by dealing the bags again.
+pub proof fn rival_cannot_tell(a: Day, b: Day, seat: Seat, rng: random.Rng) {
+  require a.ride_number == b.ride_number and look_alike(a.ride, b.ride, seat)
+  claim a.rival_move(seat, rng) == b.rival_move(seat, rng)
+
+  // Nothing that has happened on the ride loads the dice.
+  claim if a.seed == b.seed { identical(a.rival_dice(seat), b.rival_dice(seat)) }
 
   hidden.passenger_cannot_tell(a.ride, b.ride, seat)
 }
