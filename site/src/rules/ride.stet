@@ -113,6 +113,9 @@ pub fn Ride.fate(self) -> Fate {
 
 // The bag that's still in a seat. The durian's seat is empty once it has left the bus.
 pub fn Ride.bag_at(self, seat: Seat) -> Bag? {
+  claim (result is none) == (@fate() == :confiscated(seat) or @fate() == :carried_off(seat))
+  claim if result is some(held) { held == @legs[@legs.size - 1].deal.bags[seat] }
+
   bag = @latest().deal.bags[seat]
   if bag == :durian and @fate() != :aboard { none } else { bag }
 }
