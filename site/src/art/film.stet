@@ -15,6 +15,9 @@ pub const dealing_time = 1.2s
 pub const driving_time = 3.2s
 pub const searching_time = 3.2s
 
+// This many seconds into a search, the card is edge on, and its face begins to show.
+pub const bag_turned_over = 1.75
+
 // `time` is the seconds since the act began.
 pub fn frame(day: Day, sightings: [Sighting], act: Act, time: F64) -> Scene {
   latest = sightings[sightings.size - 1]
@@ -34,6 +37,57 @@ pub proof fn frame_cannot_tell(a: Day, b: Day, act: Act, time: F64) {
   }
 
   player_cannot_tell(a, b)
+}
+
+// Whether two lists of sightings agree in all but what the latest search found.
+pub spec fn agree_until_search(a: [Sighting], b: [Sighting]) -> Bool {
+  a.size == b.size
+    and a.size >= 2
+    and a[..a.size - 1] == b[..b.size - 1]
+    and a[a.size - 1].searched == b[b.size - 1].searched
+    and a[a.size - 1].before_search() == b[b.size - 1].before_search()
+}
+
+// Until a searched bag is turned over, no frame gives away what's in it, or whether the ride goes
+// on.
+pub proof fn frame_cannot_foretell(
+  a: Day,
+  b: Day,
+  seen_in_a: [Sighting],
+  seen_in_b: [Sighting],
+  act: Act,
+  time: F64,
+) {
+  require a.ride_number == b.ride_number and agree_until_search(seen_in_a, seen_in_b)
+  require act == :driving or (act == :searching and time < bag_turned_over)
+  claim if frame(a, seen_in_a, act, time) returns in_a {
+    if frame(b, seen_in_b, act, time) returns in_b { identical(in_a, in_b) }
+  }
+
+  last = seen_in_a.size - 1
+  prove identical(seen_in_a[last - 1], seen_in_b[last - 1])
+  prove identical(seen_in_a[last].before_search(), seen_in_b[last].before_search())
+  if act == :driving {
+    drive_is_the_same(a, b, seen_in_a[last - 1], seen_in_a[last].before_search(), time)
+  } else {
+    search_is_the_same(a, b, seen_in_a[last], seen_in_b[last], time)
+  }
+}
+
+proof fn drive_is_the_same(a: Day, b: Day, before: Sighting, after: Sighting, time: F64) {
+  require a.ride_number == b.ride_number
+  claim if driving(a, before, after, time) returns in_a {
+    if driving(b, before, after, time) returns in_b { identical(in_a, in_b) }
+  }
+}
+
+proof fn search_is_the_same(a: Day, b: Day, seen_in_a: Sighting, seen_in_b: Sighting, time: F64) {
+  require a.ride_number == b.ride_number and time < bag_turned_over
+  require seen_in_a.searched == seen_in_b.searched
+  require identical(seen_in_a.before_search(), seen_in_b.before_search())
+  claim if searching(a, seen_in_a, time) returns in_a {
+    if searching(b, seen_in_b, time) returns in_b { identical(in_a, in_b) }
+  }
 }
 
 // This eases from 0 to 1 between two times.
@@ -128,20 +182,29 @@ fn passed(from: Card, to: Card, time: F64) -> Card {
 // The conductor takes the suspect's card, makes everyone wait, and turns it over.
 fn searching(day: Day, seen: Sighting, time: F64) -> Scene {
   seat = seen.searched else panic("only a check has a search")
-  bag = seen.bag_in(seat)
-  var now = scene.waiting(day, seen.before_search())
-  handed_back = if bag == :durian { 0.0 } else { ramp(time, 2.8, 3.2) }
+  found: Bag? = if time < bag_turned_over { none } else { seen.bag_in(seat) }
+  search_of(scene.waiting(day, seen.before_search()), seat, found, time)
+}
+
+// `found` is none until the card has been turned over.
+fn search_of(take now: Scene, seat: Seat, found: Bag?, time: F64) -> Scene {
+  handed_back = if found is some(:durian) { 0.0 } else { ramp(time, 2.8, 3.2) }
   taken = ramp(time, 0.5, 1.0) - handed_back
 
   edit card = now.cards[seat]
   card.x = mix(card.x, now.conductor.x, taken)
   card.y = mix(card_y, searched_card_y, taken)
   card.face_up = max(card.face_up, ramp(time, 1.6, 1.9) - handed_back)
-  if time > 1.75 { card.bag = bag }
+  if found is not none { card.bag = found }
 
   now.conductor.is_holding_card = taken > 0.95
-  now.conductor.says = if time < 1.9 { "Bag check!" } else { verdict(bag) }
-  now.figures[seat].mood = if time < 1.9 or bag == :durian { :alarmed } else { :sly }
+  now.conductor.says = "Bag check!"
+  now.figures[seat].mood = :alarmed
+  if found is some(bag) and time >= 1.9 {
+    now.conductor.says = verdict(bag)
+    if bag != :durian { now.figures[seat].mood = :sly }
+  }
+
   now
 }
 
