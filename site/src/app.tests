@@ -4,6 +4,7 @@ import ./rules/day { Day }
 import ./rules/journal { Journal }
 import ./rules/seats { seats }
 import ./rules/swaps { Move }
+import ./words
 
 with test_tabs
 
@@ -150,6 +151,27 @@ test "the page is the same on two days that differ only in what the player can't
   expect appearances(one) == appearances(other)
 }
 
+// The page on the way to the first check, and while the conductor makes everyone wait.
+fn suspense(seed: Int) -> List<(Text, List<Int>, List<BoundingBox>, List<TestColor>)> {
+  tab = open_saved(Journal { seed, steps: [:play(:stay), :play(:stay)] })
+  tab.set_reduced_motion(true)
+  tab.click("Stay put")
+  all = List.filled_by(3, _ => {
+    wait(1500ms)
+    appearance(tab)
+  })
+
+  tab.close()
+  all
+}
+
+test "until a searched bag is turned over, the page doesn't show whether the ride is over" {
+  set_time_limit(120s)
+  (one, other) = (2501, 9506)
+  expect [one, other].count(seed => after_four_legs(seed).is_riding()) == 1
+  expect suspense(one) == suspense(other)
+}
+
 fn label_of(day: Day, move: Move) -> Text {
   match move {
     :stay => "Stay put"
@@ -158,7 +180,7 @@ fn label_of(day: Day, move: Move) -> Text {
   }
 }
 
-test "all day, the gauges, the player's bag and the hauls are the ride's own" {
+test "all day, the gauges, the player's bag, the news and the hauls are the ride's own" {
   set_time_limit(120s)
   tab = open_day(23)
   var day = Day(23)
@@ -173,14 +195,26 @@ test "all day, the gauges, the player's bag and the hauls are the ride's own" {
     moves: [Move; 3] = [:stay, :swap((me + 1) % 5), :window]
     move = moves[day.ride.legs.size % 3]
     day.play(move)
-    make_move(tab, label_of(day, move))
+
+    // Only the news changes while the bus is driving.
+    evidence = css(".plate, aside")
+    before = (tab.texts(evidence), tab.count(css("aside *")))
+    tab.click(label_of(day, move))
+    expect (tab.texts(evidence), tab.count(css("aside *"))) == before
+    tab.click("Skip")
 
     leg = day.ride.latest()
     expect tab.texts(css(".smell b")) == leg.smell.map(level => "{level}")
     expect tab.texts(css(".suspicion b")) == leg.suspicion.map(level => "{level}")
     if day.is_riding() {
       expect tab.texts(css(".holding")) == [leg.deal.bags[me].label]
+      expect tab.texts(css(".recap")) == [words.recap(day, day.latest_sighting())]
     }
+
+    // These compare moves, which the page's JavaScript has got wrong before.
+    expect tab.texts(css(".deed")) == seats.map(seat => words.deed(day.latest_sighting(), seat))
+    expect tab.count(css(".trail .aired"))
+      == day.ride.legs.sum(it => it.moves.count(made => made == :window))
 
     expect tab.texts(css(".ranking :is(.place, .who, b)"))
       == day.standings().flat_map(it => ["{it.place}", it.passenger.label, "${it.haul.total()}"])
