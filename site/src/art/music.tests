@@ -1,0 +1,28 @@
+import ../rules/day { staged }
+import ../rules/swaps { Moves }
+
+fn tunes_of(day: Day, act: Act) -> List<Tune> { tunes(day, day.latest_sighting(), act) }
+
+const airing: Moves = [:stay, :stay, :window, :stay, :stay]
+
+test "a swap rustles, unless a tunnel hides it" {
+  theirs: Moves = [:swap(1), :window, :stay, :stay, :stay]
+  mine: Moves = [:stay, :window, :swap(1), :stay, :stay]
+  expect tunes_of(staged([], [airing]), :driving) == [bell]
+  expect tunes_of(staged([], [theirs]), :driving) == [bell, rustle]
+  expect tunes_of(staged([1], [theirs]), :driving) == [bell]
+  expect tunes_of(staged([1], [mine]), :driving) == [bell, rustle]
+}
+
+test "a search ends in a groan only if it finds the durian" {
+  caught = staged([], [[:stay, :stay, :stay, :window, :stay]; 3])
+  expect tunes_of(caught, :searching) == [whistle, groan]
+  expect tunes_of(staged([], [airing; 3]), :searching) == [whistle, relief]
+}
+
+test "there's a fanfare only for the player's own getaway" {
+  dumping: Moves = [:window, :stay, :swap(0), :window, :stay]
+  expect tunes_of(staged([], [airing; 6]), :waiting) == [fanfare]
+  expect tunes_of(staged([], [airing; 5]), :waiting) == []
+  expect tunes_of(staged([6], [airing, airing, airing, airing, airing, dumping]), :waiting) == []
+}
