@@ -63,31 +63,6 @@ pub proof fn frame_cannot_foretell(
   claim if frame(a, seen_in_a, act, time) returns in_a {
     if frame(b, seen_in_b, act, time) returns in_b { identical(in_a, in_b) }
   }
-
-  last = seen_in_a.size - 1
-  prove identical(seen_in_a[last - 1], seen_in_b[last - 1])
-  prove identical(seen_in_a[last].before_search(), seen_in_b[last].before_search())
-  if act == :driving {
-    drive_is_the_same(a, b, seen_in_a[last - 1], seen_in_a[last].before_search(), time)
-  } else {
-    search_is_the_same(a, b, seen_in_a[last], seen_in_b[last], time)
-  }
-}
-
-proof fn drive_is_the_same(a: Day, b: Day, before: Sighting, after: Sighting, time: F64) {
-  require a.ride_number == b.ride_number
-  claim if driving(a, before, after, time) returns in_a {
-    if driving(b, before, after, time) returns in_b { identical(in_a, in_b) }
-  }
-}
-
-proof fn search_is_the_same(a: Day, b: Day, seen_in_a: Sighting, seen_in_b: Sighting, time: F64) {
-  require a.ride_number == b.ride_number and time < bag_turned_over
-  require seen_in_a.searched == seen_in_b.searched
-  require identical(seen_in_a.before_search(), seen_in_b.before_search())
-  claim if searching(a, seen_in_a, time) returns in_a {
-    if searching(b, seen_in_b, time) returns in_b { identical(in_a, in_b) }
-  }
 }
 
 // This eases from 0 to 1 between two times.

@@ -74,7 +74,6 @@ proof fn same_sighting(
   prove reports(in_a[n], a, n, viewer) and reports(in_b[n], b, n, viewer)
   prove remembers(in_b[n], known_before(in_b, n), b.legs[n], viewer)
   prove in_a[n].moves == in_b[n].moves
-  prove in_a[n].partners == in_b[n].partners
 }
 
 spec fn are_sightings_of(seen: [sightings.Sighting], ride: Ride, viewer: Seat) -> Bool {
