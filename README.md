@@ -9,6 +9,18 @@ following his nose. You play against four rivals.
 
 It's written in Stet, whose pages are experimental. It has only been tried in Chromium.
 
+## Open questions
+
+The spec doesn't settle these.
+
+- **Should the conductor remember a search?** He doesn't, since he mustn't know any bag's contents.
+  So in about one in five rides that reach the last stop, he opens the same innocent bag twice. He
+  could clear his suspicion of it instead, which would change the days that are saved or shared.
+- **Should a day from a link count as a best day?** It does, though a link can be replayed until
+  its deals are known. Counting only fresh days would leave out a friend's challenge too.
+- **Should a save or a link name the version of the rules?** Neither does, so a change to the rivals
+  or the smell would replay an unfinished day in another way. A test fails at any such change.
+
 ## How to play
 
 A day is five rides of up to six stops, and the biggest haul wins. At each stop, everyone moves at
@@ -24,8 +36,10 @@ sees, and he sees none in a tunnel. Getting off with the durian wins $15 for goo
 it ends the ride and costs all your other shopping, which starts at $4. Any other bag adds $1 to $5
 to that shopping. After each ride, the chart shows where the durian really went.
 
-Escape skips an animation. The day is saved at every move. A link such as `/?day=10` starts that
-day's deals, and asks first if that would give up an unfinished day.
+Escape skips to the next stop. The day is saved at every move, and every tab shows the same one. A
+tab that slept through another's moves catches up at its next press, in place of acting on it. A
+link such as `/?day=10` starts that day's deals, and asks first if that would give up the moves of
+an unfinished day.
 
 ## The rules that it keeps
 
@@ -63,28 +77,31 @@ is their own move and swap, who opened a window, who reached for their bag, and 
 they reached for was held tight. For any two such rides with the same seating, it's proved that:
 
 - The passenger's sightings are the same (rules/hidden.stet).
-- A rival makes the same move, given the same dice, whatever the player is about to do
-  (rules/day.stet).
+- A rival makes the same move, given the same dice, whatever the seed is and whatever the player is
+  about to do (rules/day.stet).
 - The player's recap, tip and report of a search are the same (words.stet).
-- Each frame has the same figures, cards and speech, until the ending is shown (art/film.stet). That
-  leaves out a frame that panics, and counts a searched bag as seen for its whole leg.
+- Each frame has the same figures, cards and speech, and the same tunes are chosen, until the ending
+  is shown (art/film.stet and art/music.stet).
+
+It's also proved that no frame or tune depends on what a search finds, until the bag is turned over.
+The proofs about frames and tunes leave out any that panic.
 
 The proofs stop there. The views can read the whole day, so it's only tested that they give nothing
-away, on one pair of look-alike days. It's also only tested that a leg's outcome is held back until
-it has been acted out, and a searched bag until it's turned over. Nothing is hidden from a player
-who runs the rules on the seed, which is in the save and the link.
+away, on one pair of look-alike days, and on one pair that differs in what a search finds. It's also
+only tested that they hold back a leg's outcome until it has been acted out. Nothing is hidden from
+a player who runs the rules on the seed, which is in the save and the link.
 
 ### What's only tested
 
 - That every deal and route comes up, and the rivals' habits.
 - That a seed and the same moves keep giving the same day, which saves and links rely on.
-- Saving and two tabs, the keys, and what the page says and draws. Page tests read back the gauges,
-  the hauls, the chart and a few of the canvas's pixels.
+- Saving, links and two tabs, the keys, and what the page says and draws. Page tests read back the
+  gauges, the hauls, the chart and a few of the canvas's pixels.
 - That the page's JavaScript does what the source says. Stet 56 miscompiles one kind of comparison
   (see `evidence` in rules/rivals.stet), so a page test replays twelve days beside the native rules.
   `stet test --js` runs the other tests as JavaScript, and isn't part of the gate.
 
-Nothing checks the sound, either for how it sounds or for what it gives away.
+Tests check which tune goes with what. Nothing checks how the browser plays them.
 
 ## The code
 
@@ -93,7 +110,7 @@ Nothing checks the sound, either for how it sounds or for what it gives away.
 | rules/ | The game, with no vars or views. A rival is handed its own sightings, and never the ride. |
 | rules/hidden.stet, rules/proofs/ | Proofs, which never run. |
 | game.stet | The state, which is a seed and a list of moves, and what the player has been shown of it. |
-| art/ | scene.stet and film.stet work out each frame as plain values, and the others paint it. |
+| art/ | scene.stet and film.stet work out each frame as plain values, and music.stet its tunes. The others paint it. |
 | views/, words.stet | The markup round the canvas, and its sentences. |
 
 The page uses Stet's look, icons, dialog, tooltips and shortcuts. It leaves out extra/data_table,
