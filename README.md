@@ -84,7 +84,7 @@ they reached for was held tight. For any two such rides with the same seating, i
   is shown (art/film.stet and art/music.stet).
 
 It's also proved that no frame or tune depends on what a search finds, until the bag is turned over.
-The proofs about frames and tunes leave out any that panic.
+When that happens is only tested. The proofs about frames and tunes leave out any that panic.
 
 The proofs stop there. The views can read the whole day, so it's only tested that they give nothing
 away, on one pair of look-alike days, and on one pair that differs in what a search finds. It's also
