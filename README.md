@@ -2,7 +2,8 @@
 
 A card-passing bluff on a bus, drawn on a canvas. Five passengers hold face-down shopping, and one
 bag is a durian. Its smell drifts along the aisle, always a swap behind, and the conductor is
-following his nose. You play against four rivals.
+following his nose. You play against four rivals, or up to four friends take their places and you
+pass one device round.
 
     stet run --watch    # serves it at http://127.0.0.1:8080
     stet release        # writes the site to site/dist
@@ -11,15 +12,10 @@ It's written in Stet, whose pages are experimental. It has only been tried in Ch
 
 ## Open questions
 
-The spec doesn't settle these.
+The spec and the ticket don't settle this.
 
-- **Should the conductor remember a search?** He doesn't, since he mustn't know any bag's contents.
-  So in about one in five rides that reach the last stop, he opens the same innocent bag twice. He
-  could clear his suspicion of it instead, which would change the days that are saved or shared.
-- **Should a day from a link count as a best day?** It does, though a link can be replayed until
-  its deals are known. Counting only fresh days would leave out a friend's challenge too.
-- **Should a save or a link name the version of the rules?** Neither does, so a change to the rivals
-  or the smell would replay an unfinished day in another way. A test fails at any such change.
+- **Should "Players" ask before it replaces a day in which nobody has moved?** It doesn't, just as a
+  link doesn't, since there's nothing to lose. Otherwise every first visit would be asked.
 
 ## How to play
 
@@ -32,14 +28,42 @@ once.
 - **Stay put** (S), and nobody can swap with you.
 
 The conductor searches his top suspect at the third and sixth stops. He follows the swaps that he
-sees, and he sees none in a tunnel. Getting off with the durian wins $15 for good. Being caught with
-it ends the ride and costs all your other shopping, which starts at $4. Any other bag adds $1 to $5
-to that shopping. After each ride, the chart shows where the durian really went.
+sees, and he sees none in a tunnel. He doesn't remember a search. Getting off with the durian wins
+$15 for good. Being caught with it ends the ride and costs all your other shopping, which starts at
+$4. Any other bag adds $1 to $5 to that shopping. After each ride, the chart shows where the durian
+really went.
 
 Escape skips to the next stop. The day is saved at every move, and every tab shows the same one. A
 tab that slept through another's moves catches up at its next press, in place of acting on it. A
 link such as `/?day=10` starts that day's deals, and asks first if that would give up the moves of
-an unfinished day.
+an unfinished day. A linked day that's played alone counts as a best day. Saves and links name no
+version of the rules, so old ones have to keep their days.
+
+On a phone, upright or sideways, the bus and every move or cover button are in view together.
+
+### With friends
+
+- **"Players"** asks for one to five players, their names if there are several, and a day number if
+  you want one. It asks before giving up the moves of an unfinished day. The first player takes the
+  place of "You", and the others those of Auntie Mei, Uncle Raj, Siti and Mr Tan, in that order.
+- **A name** has 1 to 10 characters once it's trimmed, where an accented letter or an emoji is one.
+  Ignoring case, it can't be "You", another player's name, or the full or short name of a rival who's
+  still aboard. A bad name or number is refused with its reason, and nothing changes.
+- **Players choose one at a time,** from the front. Each turn is behind a cover, where no move can be
+  made. Once it's uncovered, the player sees what a lone player in that seat would, and makes one
+  move. The moves take effect together after the last one. Neither a double click nor a held key
+  uncovers a turn, or moves in one that has just been uncovered.
+- **Covers, the deal, the drive and the search** show and play only what an onlooker with no bag
+  would know. That's the smell, the suspicion, open windows, moves in the light, and a searched bag
+  until a tunnel. So until a ride ends, nobody learns more than a lone player in their seat could.
+- **Endings and results** are for everyone, and name the players. Any player's getaway gets the
+  confetti and the fanfare.
+- **A day number** gives the same deals, tunnels and gusts for any number of players, and a rival
+  chooses in the same way whoever else is a person.
+- **A reload or another tab** comes up on the cover of whoever is due, with earlier moves kept. A turn
+  is uncovered only in the tab where that was pressed.
+- **A new day keeps the players,** unless it's from a link, which has no names and is played alone. A
+  day with friends never counts as a best day.
 
 ## The rules that it keeps
 
