@@ -208,11 +208,11 @@ test "all day, the gauges, the player's bag, the news and the hauls are the ride
     expect tab.texts(css(".suspicion b")) == leg.suspicion.map(level => "{level}")
     if day.is_riding() {
       expect tab.texts(css(".holding")) == [leg.deal.bags[me].label]
-      expect tab.texts(css(".recap")) == [words.recap(day, day.latest_sighting())]
+      expect tab.texts(css(".recap")) == [words.recap(day, day.latest_sighting(:you))]
     }
 
     // These compare moves, which the page's JavaScript has got wrong before.
-    expect tab.texts(css(".deed")) == seats.map(seat => words.deed(day.latest_sighting(), seat))
+    expect tab.texts(css(".deed")) == seats.map(seat => words.deed(day.latest_sighting(:you), seat))
     expect tab.count(css(".trail .aired"))
       == day.ride.legs.sum(it => it.moves.count(made => made == :window))
 

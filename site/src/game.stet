@@ -25,7 +25,7 @@ pub live sightings = @day.seen_by(:you)
 pub live seen = match @act {
   :waiting | :dealing => @sightings
   :driving => @sightings[..@sightings.size - 1]
-  :searching => @sightings[..@sightings.size - 1] + [@day.latest_sighting().before_search()]
+  :searching => @sightings[..@sightings.size - 1] + [@day.latest_sighting(:you).before_search()]
 }
 
 pub live now = @seen[@seen.size - 1]

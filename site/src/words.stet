@@ -24,9 +24,9 @@ pub fn deed(seen: Sighting, seat: Seat) -> Text {
   }
 }
 
-// What the last leg meant for the player.
+// What the last leg meant for the viewer.
 pub fn recap(day: Day, seen: Sighting) -> Text {
-  me = day.seat_of(:you)
+  me = seen.viewer else return "The bus is at {stop_names[seen.number]}."
   bag = priced(seen.bag_in(me))
   if seen.number == 0 { return "You board with {bag}." }
 
@@ -66,7 +66,7 @@ pub fn false_alarm(day: Day, seen: Sighting) -> Text? {
   seat = try seen.searched
   bag = seen.bag_in(seat)
   if bag == :durian { return none }
-  owner = if day.passenger_in(seat) == :you { "your" } else { "{name(day, seat)}’s" }
+  owner = if seat == seen.viewer { "your" } else { "{name(day, seat)}’s" }
   "The conductor searched {owner} bag, and found only {bag.label}."
 }
 
@@ -86,7 +86,7 @@ pub fn forecast(route: Route, leg: Int) -> Text {
 // Advice for the first two stops of the day.
 pub fn tip(day: Day, seen: Sighting) -> Text? {
   if day.ride_number > 1 or seen.number > 1 { return none }
-  if seen.bag_in(day.seat_of(:you)) == :durian {
+  if seen.bag_in(try seen.viewer) == :durian {
     "Staying put stops thieves, but only a window hides the smell."
   } else if seen.number == 0 {
     "Follow your nose, and swap with someone who smells."
@@ -99,7 +99,8 @@ pub fn tip(day: Day, seen: Sighting) -> Text? {
 // are shown then aren't given the day at all.
 pub proof fn news_cannot_tell(a: Day, b: Day, seen: Sighting) {
   require a.ride_number == b.ride_number
-  require seen.known[a.seat_of(:you)] is not none
+  require 0 <= seen.number <= leg_count
+  require if seen.viewer is some(seat) { seen.known[seat] is not none }
   require if seen.searched is some(seat) { seen.known[seat] is not none }
   claim recap(a, seen) == recap(b, seen)
   claim false_alarm(a, seen) == false_alarm(b, seen)

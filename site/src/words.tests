@@ -3,7 +3,7 @@ import ./rules/swaps { Moves }
 
 fn recap_of(moves: Moves) -> Text {
   day = staged([], [moves])
-  recap(day, day.latest_sighting())
+  recap(day, day.latest_sighting(:you))
 }
 
 test "the recap says what became of the player's move" {
@@ -23,7 +23,7 @@ test "the recap says what became of the player's move" {
 }
 
 fn deeds(tunnels: List<Int>) -> List<Text> {
-  seen = staged(tunnels, [[:swap(1), :window, :stay, :swap(2), :window]]).latest_sighting()
+  seen = staged(tunnels, [[:swap(1), :window, :stay, :swap(2), :window]]).latest_sighting(:you)
   seats.map(seat => deed(seen, seat))
 }
 
@@ -36,7 +36,7 @@ test "deeds give away nothing that a tunnel hid" {
 test "a search that misses is reported" {
   airing: Moves = [:stay, :stay, :window, :stay, :stay]
   day = staged([], [airing, airing, airing])
-  expect false_alarm(day, day.latest_sighting())
+  expect false_alarm(day, day.latest_sighting(:you))
     == "The conductor searched Auntie Mei’s bag, and found only buns."
   expect false_alarm(day, day.seen_by(:you)[2]) is none
 }

@@ -1,7 +1,8 @@
 // Plays out a leg. Each frame follows from the game and the time, so a leg can be skipped at any
-// point. Until the ride is over, the frames show only what's in the player's sightings.
+// point. Until the ride is over, the frames show only what's in the viewer's sightings.
 import ../rules/bags { Bag }
-import ../rules/day { Day, look_alike_to_player, player_cannot_tell }
+import ../rules/day { Day, look_alike_to, watcher_cannot_tell }
+import ../rules/passengers { Passenger }
 import ../rules/route { stop_names }
 import ../rules/seats { Seat, seats }
 import ../rules/sightings { Sighting }
@@ -30,13 +31,13 @@ pub fn frame(day: Day, sightings: [Sighting], act: Act, time: F64) -> Scene {
 }
 
 // Until the ride's ending is shown, every frame is the same on two days that look alike.
-pub proof fn frame_cannot_tell(a: Day, b: Day, act: Act, time: F64) {
-  require look_alike_to_player(a, b) and (act != :waiting or a.is_riding())
-  claim if frame(a, a.seen_by(:you), act, time) returns in_a {
-    if frame(b, b.seen_by(:you), act, time) returns in_b { identical(in_a, in_b) }
+pub proof fn frame_cannot_tell(a: Day, b: Day, watcher: Passenger?, act: Act, time: F64) {
+  require look_alike_to(a, b, watcher) and (act != :waiting or a.is_riding())
+  claim if frame(a, a.seen_by(watcher), act, time) returns in_a {
+    if frame(b, b.seen_by(watcher), act, time) returns in_b { identical(in_a, in_b) }
   }
 
-  player_cannot_tell(a, b)
+  watcher_cannot_tell(a, b, watcher)
 }
 
 // Whether two lists of sightings agree in all but what the latest search found.
@@ -140,7 +141,7 @@ fn act_out(edit figure: Figure, seen: Sighting, seat: Seat, time: F64) {
   }
 }
 
-// A card is turned face down, crosses the bus, and is turned up if it has come to the player. The
+// A card is turned face down, crosses the bus, and is turned up if it has come to the viewer. The
 // two cards in a swap pass above and below each other.
 fn passed(from: Card, to: Card, time: F64) -> Card {
   part = ramp(time, 1.6, 2.4)

@@ -48,7 +48,7 @@ test "no frame of any leg gives a bag away early" (seed: Int, moves: [Move; 6]) 
   for move in moves {
     if not day.is_riding() { break }
     day.play(move)
-    seen = day.latest_sighting()
+    seen = day.latest_sighting(:you)
     known = day.seen_by(:you)[seen.number - 1].known[..] + seen.known_before_search
     for tenths in 0..=32 {
       time = F64(tenths) / 10.0
@@ -63,7 +63,7 @@ test "no frame of any leg gives a bag away early" (seed: Int, moves: [Move; 6]) 
 
 test "a search looks the same whatever is in the bag, until it's turned over" {
   day = staged([], [airing, airing, airing])
-  innocent = day.latest_sighting()
+  innocent = day.latest_sighting(:you)
   var guilty = copy innocent
   guilty.known[3] = :durian
   for tenths in 0..=17 {
@@ -72,4 +72,15 @@ test "a search looks the same whatever is in the bag, until it's turned over" {
   }
 
   expect searching(day, guilty, 1.8) != searching(day, innocent, 1.8)
+}
+
+test "an onlooker sees no card's face, and nothing of a struggle in a tunnel" (tenths: u8) {
+  time = F64(tenths % 33) / 10.0
+  struggle = staged([1], [[:swap(1), :stay, :swap(4), :swap(2), :window]])
+  quiet = staged([1], [[:stay, :stay, :stay, :stay, :window]])
+  for act in [Act.dealing, :driving, :waiting] {
+    shown = frame(struggle, struggle.seen_by(none), act, time)
+    expect shown == frame(quiet, quiet.seen_by(none), act, time)
+    expect shown.cards.all(card => card.bag is none and card.face_up == 0.0)
+  }
 }

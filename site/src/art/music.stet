@@ -1,5 +1,6 @@
 // The tunes that go with each act, as plain values. sound.stet only plays them.
-import ../rules/day { Day, look_alike_to_player, player_cannot_tell }
+import ../rules/day { Day, look_alike_to, watcher_cannot_tell }
+import ../rules/passengers { Passenger }
 import ../rules/sightings { Sighting }
 import ../rules/swaps { no_swaps }
 import ./film { Act, bag_turned_over }
@@ -23,7 +24,7 @@ const fanfare = Tune {
   voice: :reedy,
 }
 
-// `seen` is the player's latest sighting. The tunes are in the order that they start.
+// `seen` is the viewer's latest sighting. The tunes are in the order that they start.
 pub fn tunes(day: Day, seen: Sighting, act: Act) -> List<Tune> {
   match act {
     :dealing => [shuffle]
@@ -37,13 +38,13 @@ pub fn tunes(day: Day, seen: Sighting, act: Act) -> List<Tune> {
 }
 
 // Until the ride's ending is shown, two days that look alike sound alike.
-pub proof fn music_cannot_tell(a: Day, b: Day, act: Act) {
-  require look_alike_to_player(a, b) and (act != :waiting or a.is_riding())
-  claim if tunes(a, a.latest_sighting(), act) returns in_a {
-    if tunes(b, b.latest_sighting(), act) returns in_b { identical(in_a, in_b) }
+pub proof fn music_cannot_tell(a: Day, b: Day, watcher: Passenger?, act: Act) {
+  require look_alike_to(a, b, watcher) and (act != :waiting or a.is_riding())
+  claim if tunes(a, a.latest_sighting(watcher), act) returns in_a {
+    if tunes(b, b.latest_sighting(watcher), act) returns in_b { identical(in_a, in_b) }
   }
 
-  player_cannot_tell(a, b)
+  watcher_cannot_tell(a, b, watcher)
 }
 
 // Nothing that starts before a searched bag is turned over depends on what's in it.

@@ -1,7 +1,7 @@
 import ../rules/day { staged }
 import ../rules/swaps { Moves }
 
-fn tunes_of(day: Day, act: Act) -> List<Tune> { tunes(day, day.latest_sighting(), act) }
+fn tunes_of(day: Day, act: Act) -> List<Tune> { tunes(day, day.latest_sighting(:you), act) }
 
 const airing: Moves = [:stay, :stay, :window, :stay, :stay]
 
@@ -12,6 +12,11 @@ test "a swap rustles, unless a tunnel hides it" {
   expect tunes_of(staged([], [theirs]), :driving) == [bell, rustle]
   expect tunes_of(staged([1], [theirs]), :driving) == [bell]
   expect tunes_of(staged([1], [mine]), :driving) == [bell, rustle]
+
+  // An onlooker has no hand in any swap.
+  (lit, dark) = (staged([], [mine]), staged([1], [mine]))
+  expect tunes(lit, lit.latest_sighting(none), :driving) == [bell, rustle]
+  expect tunes(dark, dark.latest_sighting(none), :driving) == [bell]
 }
 
 test "a search ends in a groan only if it finds the durian" {

@@ -23,7 +23,7 @@ pub data Figure {
   says: Text? = none,
 }
 
-// `bag` is none unless the player knows it. A card that they know but that's face down gets a tag.
+// `bag` is none unless the viewer knows it. A card that they know but that's face down gets a tag.
 pub data Card { x: F64, y: F64 = card_y, tilt: F64 = 0.0, bag: Bag?, face_up: F64 }
 
 pub data Conductor { x: F64, gaze: F64, says: Text? = none, is_holding_card: Bool = false }
@@ -42,12 +42,13 @@ pub data Scene {
 
 const leg_length = 1500.0
 
-// The bus as it waits at a stop, as far as the player can tell.
+// The bus as it waits at a stop, as far as the viewer can tell.
 pub fn waiting(day: Day, seen: Sighting) -> Scene {
   claim result.figures.size == seats.size and result.cards.size == seats.size
   claim every seat in seats {
     result.figures[seat].smell == F64(seen.smell[seat])
       and result.cards[seat].bag == seen.known[seat]
+      and result.cards[seat].face_up == if seen.viewer == some(seat) { 1.0 } else { 0.0 }
   }
 
   suspect = conductor.likeliest(seen.suspicion)
@@ -64,7 +65,7 @@ pub fn waiting(day: Day, seen: Sighting) -> Scene {
     cards: seats.map(seat => Card {
       x: seat_x(seat),
       bag: seen.known[seat],
-      face_up: if seat == day.seat_of(:you) { 1.0 } else { 0.0 },
+      face_up: if seat == seen.viewer { 1.0 } else { 0.0 },
     }),
     conductor: standing_by(suspect),
   }

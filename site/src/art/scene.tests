@@ -13,7 +13,7 @@ test "the conductor stands beside his suspect, and looks at them" {
 
 test "each passenger is drawn in their own seat, with its smell" {
   day = Day(10)
-  figures = waiting(day, day.latest_sighting()).figures
+  figures = waiting(day, day.latest_sighting(:you)).figures
   expect figures.map(figure => figure.passenger) == [:siti, :tan, :you, :mei, :raj]
   expect figures.map(figure => figure.smell) == [0.0, 0.0, 48.0, 48.0, 0.0]
 }

@@ -8,7 +8,7 @@ import ./ride { Ride }
 import ./rivals
 import ./route { Route, has_a_tunnel_before_each_check, leg_count }
 import ./seats { Seat, by_seat, seat_count, seats }
-import ./sightings { Sighting }
+import ./sightings { Sighting, Viewer }
 import ./smell { Gust }
 import ./swaps { Move }
 
@@ -74,15 +74,18 @@ pub fn Day.passenger_in(self, seat: Seat) -> Passenger {
   Passenger.all[(seat - @ride_number - 1).floor_mod(seat_count)]
 }
 
-pub fn Day.seen_by(self, passenger: Passenger) -> List<Sighting> {
-  sightings.seen_from(@ride, @seat_of(passenger))
+// Here and below, `watcher` is none for an onlooker.
+pub fn Day.viewpoint(self, watcher: Passenger?) -> Viewer { @seat_of(try watcher) }
+
+pub fn Day.seen_by(self, watcher: Passenger?) -> List<Sighting> {
+  sightings.seen_from(@ride, @viewpoint(watcher))
 }
 
-// What the player made of the latest leg.
-pub fn Day.latest_sighting(self) -> Sighting {
-  claim sightings.reports(result, @ride, @ride.legs.size - 1, @seat_of(:you))
+// What someone made of the latest leg.
+pub fn Day.latest_sighting(self, watcher: Passenger?) -> Sighting {
+  claim sightings.reports(result, @ride, @ride.legs.size - 1, @viewpoint(watcher))
 
-  @seen_by(:you).last() else panic("boarding is always seen")
+  @seen_by(watcher).last() else panic("boarding is always seen")
 }
 
 pub fn Day.is_riding(self) -> Bool { @ride.fate() == :aboard }
@@ -126,17 +129,17 @@ fn Day.rival_move(self, seat: Seat, rolls: random.Rng) -> Move {
   rivals.choose(rival, seat, @seen_by(rival), @ride.route, edit rng)
 }
 
-// Whether two days are on the same ride, and differ there only in what the player can't see. Their
+// Whether two days are on the same ride, and differ there only in what `watcher` can't see. Their
 // seeds needn't be the same.
-pub spec fn look_alike_to_player(a: Day, b: Day) -> Bool {
-  a.ride_number == b.ride_number and look_alike(a.ride, b.ride, a.seat_of(:you))
+pub spec fn look_alike_to(a: Day, b: Day, watcher: Passenger?) -> Bool {
+  a.ride_number == b.ride_number and look_alike(a.ride, b.ride, a.viewpoint(watcher))
 }
 
-pub proof fn player_cannot_tell(a: Day, b: Day) {
-  require look_alike_to_player(a, b)
-  claim a.seen_by(:you) == b.seen_by(:you) and a.is_riding() == b.is_riding()
+pub proof fn watcher_cannot_tell(a: Day, b: Day, watcher: Passenger?) {
+  require look_alike_to(a, b, watcher)
+  claim a.seen_by(watcher) == b.seen_by(watcher) and a.is_riding() == b.is_riding()
 
-  hidden.passenger_cannot_tell(a.ride, b.ride, a.seat_of(:you))
+  hidden.viewer_cannot_tell(a.ride, b.ride, a.viewpoint(watcher))
 }
 
 // A rival makes the same move on any two days that look alike from their seat, given the same dice.
@@ -148,7 +151,7 @@ pub proof fn rival_cannot_tell(a: Day, b: Day, seat: Seat, rng: random.Rng) {
   // Nothing that has happened on the ride loads the dice.
   claim if a.seed == b.seed { identical(a.rival_dice(seat), b.rival_dice(seat)) }
 
-  hidden.passenger_cannot_tell(a.ride, b.ride, seat)
+  hidden.viewer_cannot_tell(a.ride, b.ride, seat)
 }
 
 // Does nothing in the middle of a ride, or after the last one.

@@ -1,6 +1,6 @@
 import ./ride { boarded }
 
-fn latest(ride: Ride, viewer: Seat) -> Sighting {
+fn latest(ride: Ride, viewer: Viewer) -> Sighting {
   seen_from(ride, viewer).last() else panic("boarding is always seen")
 }
 
@@ -48,4 +48,43 @@ test "a passenger who reaches for a bag in the dark feels whether it's held tigh
   expect latest(ride, 0).moves == [some(Move.swap(1)), some(Move.stay), none, none, none]
   expect latest(ride, 3).moves
     == [none, none, some(Move.stay), some(Move.swap(2)), some(Move.swap(3))]
+}
+
+test "an onlooker sees moves in the light, and in a tunnel only hears the windows" {
+  moves: swaps.Moves = [:swap(1), :window, :stay, :swap(2), :stay]
+  var lit = boarded([]), dark = boarded([1])
+  lit.advance(moves, :forward)
+  dark.advance(moves, :forward)
+  expect latest(lit, none).moves.filter_map(move => move) == moves
+  expect latest(lit, none).partners == [1, 0, 2, 3, 4] and latest(lit, none).known == nothing_known
+  expect latest(dark, none).moves == [none, some(Move.window), none, none, none]
+  expect latest(dark, none).partners == swaps.no_swaps
+}
+
+test "an onlooker follows a searched bag until a tunnel" {
+  var ride = boarded([5])
+  for _ in 0..3 {
+    ride.advance([:stay, :stay, :window, :stay, :stay], :backward)
+  }
+
+  expect latest(ride, none).known == [none, none, none, some(Bag.buns), none]
+  ride.advance([:swap(3), :stay, :window, :window, :stay], :backward)
+  expect latest(ride, none).known == [some(Bag.buns), none, none, none, none]
+  ride.advance([:stay; 5], :backward)
+  expect latest(ride, none).known == nothing_known
+}
+
+test "whatever an onlooker makes out, every passenger does too" (legs: [swaps.Moves; 6]) {
+  var ride = boarded([2, 5])
+  for moves in legs {
+    ride.advance(moves, :backward)
+    shared = latest(ride, none)
+    for own in seats.map(seat => latest(ride, seat)) {
+      for seat in seats {
+        expect shared.known[seat] is none or shared.known[seat] == own.known[seat]
+        expect shared.moves[seat] is none or shared.moves[seat] == own.moves[seat]
+        expect shared.partners[seat] == seat or shared.partners[seat] == own.partners[seat]
+      }
+    }
+  }
 }
