@@ -1,9 +1,10 @@
-// A game is a day of five rides. Everything in it follows from its seed and the player's moves.
+// A game is a day of five rides. Everything in it follows from its seed and the players' moves.
 import random
 import ./bags { Deal }
 import ./hauls { Haul }
 import ./hidden { look_alike }
 import ./passengers { Passenger }
+import ./players { Players }
 import ./ride { Ride }
 import ./rivals
 import ./route { Route, has_a_tunnel_before_each_check, leg_count }
@@ -16,27 +17,50 @@ pub const ride_count = 5
 
 pub type RideNumber = Int where 1 <= it <= ride_count
 
-// `earlier` is each passenger's haul from before this ride.
+type Choices = [Move?; seat_count]
+
+const no_choices: Choices = [none; seat_count]
+
+// `earlier` is each passenger's haul from before this ride. `chosen` has the moves that players
+// have made for the next leg, and is private so that nothing can show them.
 pub type Day {
   pub readonly seed: Int,
+  pub readonly players: Players,
   pub readonly ride_number: RideNumber,
   pub readonly ride: Ride,
   earlier: [Haul; seat_count],
+  chosen: Choices,
 }
   // Nobody is ever in debt, and there's no more than $5 a head and one durian for each earlier
   // ride.
   claim every haul in @earlier { 0 <= haul.shopping < 5 * @ride_number and haul.durians >= 0 }
   claim @earlier.sum(haul => haul.durians) < @ride_number
 
+  // Just the players in front of one of them have chosen, and only while the ride goes on.
+  claim any next in seats {
+    @is_player_in(next) and every seat in seats {
+      (@chosen[seat] is not none) == (seat < next and @is_player_in(seat))
+    }
+  }
+  claim @ride.fate() == :aboard or @chosen == no_choices
+
 pub data Standing { key passenger: Passenger, place: Int, haul: Haul }
 
-pub fn Day.new(seed: Int) -> Day {
+pub fn Day.new(seed: Int, players: Players = Players {}) -> Day {
+  claim result.players == players and result.chosen == no_choices
   claim result.seed == seed and result.ride_number == 1 and result.is_riding()
   claim every passenger: Passenger {
     result.haul_of(passenger) == Haul { shopping: 4, durians: 0 }
   }
 
-  Day { seed, ride_number: 1, ride: board(seed, 1), earlier: [Haul {}; seat_count] }
+  Day {
+    seed,
+    players,
+    ride_number: 1,
+    ride: board(seed, 1),
+    earlier: [Haul {}; seat_count],
+    chosen: no_choices,
+  }
 }
 
 // Each leg has its own dice, so a seed gives the same deals and gusts however the day is played.
@@ -63,7 +87,8 @@ fn draw_gust(edit rng: random.Rng) -> Gust {
   if rng.chance(0.5) { :forward } else { :backward }
 }
 
-// The player starts in the middle. Everyone moves back a seat for each ride, and so tries them all.
+// The first player starts in the middle. Everyone moves back a seat for each ride, and so tries
+// them all.
 pub fn Day.seat_of(self, passenger: Passenger) -> Seat {
   (Int(passenger) + @ride_number + 1) % seat_count
 }
@@ -73,6 +98,8 @@ pub fn Day.passenger_in(self, seat: Seat) -> Passenger {
 
   Passenger.all[(seat - @ride_number - 1).floor_mod(seat_count)]
 }
+
+pub fn Day.is_player_in(self, seat: Seat) -> Bool { @players.has(@passenger_in(seat)) }
 
 // Here and below, `watcher` is none for an onlooker.
 pub fn Day.viewpoint(self, watcher: Passenger?) -> Viewer { @seat_of(try watcher) }
@@ -92,32 +119,73 @@ pub fn Day.is_riding(self) -> Bool { @ride.fate() == :aboard }
 
 pub fn Day.is_over(self) -> Bool { @ride_number == ride_count and not @is_riding() }
 
-// Plays one leg. The rivals choose without knowing the player's move.
+// The seat of the player who is to choose next.
+pub fn Day.turn(self) -> Seat {
+  claim @is_player_in(result)
+  claim every seat in 0..result { @is_player_in(seat) == (@chosen[seat] is not none) }
+  claim @chosen[result] is none
+  claim never panics
+
+  @first_to_choose(@chosen) else panic("the bus leaves once everyone has chosen")
+}
+
+fn Day.first_to_choose(self, chosen: Choices) -> Seat? {
+  seats.first_where(seat => @is_player_in(seat) and chosen[seat] is none)
+}
+
+// Takes the move of the player whose turn it is. After the last player's, it plays the leg. The
+// rivals choose without knowing any player's move.
 pub fn Day.play(edit self, move: Move) {
-  claim @ride.route == old @ride.route
+  spec mover = old @turn()
+  spec is_last = every seat in mover + 1..seat_count { not (old self).is_player_in(seat) }
+  claim @ride.route == old @ride.route and @players == old @players
   claim @seed == old @seed and @ride_number == old @ride_number and @earlier == old @earlier
   claim if not old @is_riding() { identical(self, old self) }
-  claim if old @is_riding() {
-    @ride.legs == old @ride.legs + [@ride.latest()] and every seat in seats {
-      rivals_move = (old self).rival_move(seat, (old self).rival_dice(seat))
-      @ride.latest().moves[seat] == if seat == @seat_of(:you) { move } else { rivals_move }
-    }
+
+  // Until the last player has chosen, a move is only put by, and the turn passes to the next player
+  // back.
+  claim if old @is_riding() and not is_last {
+    identical(@ride, old @ride)
+      and @turn() > mover
+      and (every seat in mover + 1..@turn() { not @is_player_in(seat) })
+      and every seat in seats {
+        @chosen[seat] == if seat == mover { some(move) } else { (old @chosen)[seat] }
+      }
+  }
+
+  // Then each move is played for the seat that chose it, and none is left for the next leg.
+  claim if old @is_riding() and is_last {
+    @ride.legs == old @ride.legs + [@ride.latest()]
+      and @chosen == no_choices
+      and every seat in seats {
+        made = @ride.latest().moves[seat]
+        if seat == mover {
+          made == move
+        } else if @is_player_in(seat) {
+          some(made) == (old @chosen)[seat]
+        } else {
+          made == (old self).rival_move(seat, (old self).rival_dice(seat))
+        }
+      }
   }
 
   if not @is_riding() { return }
+  var chosen = @chosen
+  chosen[@turn()] = move
+  if @first_to_choose(chosen) is not none {
+    @chosen = chosen
+    return
+  }
+
   var rng = dice(@seed, @ride_number, @ride.legs.size)
   gust = draw_gust(edit rng)
-  moves = by_seat(seat => if seat == @seat_of(:you) {
-    move
-  } else {
-    @rival_move(seat, @rival_dice(seat))
-  })
-
+  moves = by_seat(seat => chosen[seat] else @rival_move(seat, @rival_dice(seat)))
+  @chosen = no_choices
   @ride.advance(moves, gust)
 }
 
-// The leg's first roll is for the gust, and then each rival has one, from the front. So no rival's
-// roll depends on what another was thinking.
+// The leg's first roll is for the gust, and then everyone but the first player has one, from the
+// front. So no rival's roll depends on what another was thinking, or on who else is a person.
 fn Day.rival_dice(self, seat: Seat) -> random.Rng {
   rolls_before = if seat < @seat_of(:you) { 1 + seat } else { seat }
   dice_after(@seed, @ride_number, @ride.legs.size, rolls_before)
@@ -143,7 +211,8 @@ pub proof fn watcher_cannot_tell(a: Day, b: Day, watcher: Passenger?) {
 }
 
 // A rival makes the same move on any two days that look alike from their seat, given the same dice.
-// The seeds may differ, or a rival could find the durian by dealing the bags again.
+// The seeds may differ, or a rival could find the durian by dealing the bags again. So may the
+// players, and the moves that they've chosen.
 pub proof fn rival_cannot_tell(a: Day, b: Day, seat: Seat, rng: random.Rng) {
   require a.ride_number == b.ride_number and look_alike(a.ride, b.ride, seat)
   claim a.rival_move(seat, rng) == b.rival_move(seat, rng)
@@ -156,6 +225,7 @@ pub proof fn rival_cannot_tell(a: Day, b: Day, seat: Seat, rng: random.Rng) {
 
 // Does nothing in the middle of a ride, or after the last one.
 pub fn Day.board_next(edit self) {
+  claim @players == old @players and @chosen == old @chosen
   claim if old @is_riding() or old @is_over() { identical(self, old self) }
   claim if not old @is_riding() and not old @is_over() {
     @seed == old @seed and @ride_number == old @ride_number + 1 and @ride.legs.size == 1

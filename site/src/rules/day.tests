@@ -1,3 +1,5 @@
+import ./players { party }
+
 // Plays a whole day, going round `moves` as often as it takes. Returns the day as each ride ended.
 fn ride_endings(seed: Int, moves: [Move]) -> List<Day> {
   var day = Day(seed), endings = List<Day>()
@@ -77,6 +79,46 @@ test "neither the conductor nor the smuggler wins nearly every ride" {
   }
 
   expect 60 <= rides.count(day => day.ride.fate() is :carried_off(_)) <= 140
+}
+
+type PlayerCount = Int where 1 <= it <= 5
+
+test "each player is asked once a stop, from the front, and their moves are played together" (
+  seed: Int,
+  count: PlayerCount,
+  plans: [swaps.Moves; 7],
+) {
+  var day = Day(seed, party(count))
+  while not day.is_over() {
+    day.board_next()
+    before = copy day.ride
+    plan = plans[before.legs.size]
+
+    // In the first ride, the players are in seats 2, 3, 4, 0 and 1.
+    order = seats.filter(seat => (seat + 9 - day.ride_number) % 5 < count)
+    for seat in order {
+      expect day.turn() == seat and day.ride == before
+      day.play(plan[seat])
+    }
+
+    expect day.ride.legs.size == before.legs.size + 1
+    expect order.all(seat => day.ride.latest().moves[seat] == plan[seat])
+  }
+}
+
+test "friends who move as the rivals would have get the very day that a lone player does" (
+  seed: Int,
+  count: PlayerCount,
+  moves: [Move; 7],
+) {
+  var alone = Day(seed), shared = Day(seed, party(count))
+  while not alone.is_over() {
+    alone.board_next()
+    shared.board_next()
+    alone.play(moves[alone.ride.legs.size])
+    for _ in 0..count { shared.play(alone.ride.latest().moves[shared.turn()]) }
+    expect shared.ride == alone.ride and shared.standings() == alone.standings()
+  }
 }
 
 // A first ride in which everyone's moves are given. The player boards with the durian in the middle

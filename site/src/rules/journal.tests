@@ -1,3 +1,5 @@
+import ./players { party }
+
 test "any journal can be replayed, and reads back as it was saved" (journal: Journal) {
   expect journal.replay().seed == journal.seed
   expect json.try_decode<Journal>(json.encode(journal)) == journal
@@ -11,6 +13,23 @@ test "a step that's out of turn is ignored" {
   }
 
   expect untidy.replay() == Journal { seed: 10, steps: [stay, stay, stay, :board_next] }.replay()
+}
+
+test "a save from before there were players is a lone player's" {
+  text = `{"seed":10,"steps":[{"play":"window"},{"play":{"swap":1}},"board_next"]}`
+  expect json.decode<Journal>(text) == Journal {
+    seed: 10,
+    steps: [:play(:window), :play(:swap(1)), :board_next],
+    players: party(1),
+  }
+}
+
+test "a save can't have one name, or more than there are seats" {
+  for count in 0..=6 {
+    names = json.encode(List.filled_by(count, n => "P{n}"))
+    read = json.try_decode<Journal>(`{"seed":10,"players":{"names":` + names + `}}`)
+    expect (read is none) == (count is 1 | 6)
+  }
 }
 
 // A save or a link has only a seed and the player's moves, so any change to the dice, the rivals or
