@@ -27,7 +27,7 @@ html, body { background: var(--paper) }
   padding: 10px 16px 16px;
 }
 
-main { container-type: inline-size }
+main { container-type: inline-size; outline: none }
 aside { display: grid; align-content: start; gap: 10px }
 .panel { padding: 10px 14px; border: 1px solid var(--edge); border-radius: 16px; background: var(--panel) }
 .panel > h2 { font-size: 1rem; font-weight: 800 }

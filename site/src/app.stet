@@ -13,7 +13,8 @@ import ./views/trail { Trail }
 view Page() {
   <div class="page" on.keydown={keys.press(event)}>
     <Masthead/>
-    <main>
+    // The focus falls back to here from any move's button, so it doesn't tell which one that was.
+    <main tabindex="-1">
       <Stage/>
       <Plates/>
       if game.is_ride_over { <Outcome/> } else { <Controls/> }

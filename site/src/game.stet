@@ -1,10 +1,11 @@
 // The game that's being played. A move changes the day at once, and is then acted out. So the views
-// read `seen` and `now`, which hold back whatever the player hasn't been shown yet.
+// read `seen` and `now`, which hold back whatever the watcher hasn't been shown yet.
 import router
 import storage
 import widgets/dialog
 import ./art/film { Act }
 import ./rules/journal { Journal, Step }
+import ./rules/passengers { Passenger }
 import ./rules/swaps { Move }
 
 const seed_count = 1_000_000
@@ -18,19 +19,33 @@ var journal = @saved.found else Journal { seed: Random.below(seed_count) }
 pub var act = Act.waiting
 var act_began = Clock.monotonic()
 
+// This is never saved, and any change to the day covers the screen again.
+var is_uncovered = false
+
 pub live day = @journal.replay()
+pub live is_alone = @day.players.is_alone()
 pub live best_haul = @best.value
-pub live sightings = @day.seen_by(:you)
+
+// Whose eyes the page is drawn through. It's none while a whole group may be looking.
+pub live watcher: Passenger? = if @is_alone or @is_uncovered {
+  @day.passenger_in(@day.turn())
+} else {
+  none
+}
+
+pub live sightings = @day.seen_by(@watcher)
 
 pub live seen = match @act {
   :waiting | :dealing => @sightings
   :driving => @sightings[..@sightings.size - 1]
-  :searching => @sightings[..@sightings.size - 1] + [@day.latest_sighting(:you).before_search()]
+  :searching => @sightings[..@sightings.size - 1] + [@day.latest_sighting(@watcher).before_search()]
 }
 
 pub live now = @seen[@seen.size - 1]
 
-pub live can_move = @act == :waiting and @day.is_riding()
+live is_at_stop = @act == :waiting and @day.is_riding()
+pub live can_move = @is_at_stop and @watcher is not none
+pub live is_covered = @is_at_stop and @watcher is none
 
 pub live is_acting_out = @act is :driving | :searching
 pub live is_ride_over = @act == :waiting and not @day.is_riding()
@@ -61,20 +76,28 @@ pub fn agrees_to_give_up(question: Str) -> Bool {
 
 fn follow_other_tab() {
   @journal = @saved.found else return
+  @is_uncovered = false
   skip()
 }
 
-// Every change to the day is made and saved here. A tab that was asleep may have missed another's
-// moves, and then it catches up in place of making the change, and returns false.
-fn change_to(take next: Journal) -> Bool {
+// A tab that was asleep may have missed another's moves. Then it catches up, and returns true.
+fn had_to_catch_up() -> Bool {
   shown = copy @journal
   @saved.read_again()
   if @saved.found is some(newest) and newest != shown {
     follow_other_tab()
-    return false
+    return true
   }
 
+  false
+}
+
+// Every change to the day is made and saved here. A tab that has to catch up does that in place of
+// making the change, and returns false.
+fn change_to(take next: Journal) -> Bool {
+  if had_to_catch_up() { return false }
   @journal = next
+  @is_uncovered = false
   @saved.set(@journal)
   true
 }
@@ -91,8 +114,13 @@ fn record(step: Step) -> Bool {
 
 pub fn seconds_into_act() -> F64 { F64((Clock.monotonic() - @act_began).ms()) / 1000.0 }
 
+pub fn uncover() {
+  if @is_covered and not had_to_catch_up() { @is_uncovered = true }
+}
+
 pub fn play(move: Move) {
-  if @can_move and record(:play(move)) { act_out(:leg) }
+  legs_before = @day.ride.legs.size
+  if @can_move and record(:play(move)) and @day.ride.legs.size > legs_before { act_out(:leg) }
 }
 
 pub fn next_ride() {

@@ -6,7 +6,7 @@ import ./views/outcome { finish_day }
 
 with test_tabs
 
-fn smells(tab: BrowserTab) -> List<Text> { tab.texts(css(".smell b")) }
+pub fn smells(tab: BrowserTab) -> List<Text> { tab.texts(css(".smell b")) }
 
 test "a reload carries on, and can't take back a move that's still being acted out" {
   tab = open_day(10)
@@ -72,7 +72,7 @@ fn played(seed: Int, progress: Progress) -> Journal {
   }
 }
 
-fn saved_day(tab: BrowserTab) -> Journal {
+pub fn saved_day(tab: BrowserTab) -> Journal {
   json.decode<Journal>(tab.stored(:local, "journal") else panic("no day is saved"))
 }
 

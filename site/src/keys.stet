@@ -7,9 +7,9 @@ import ./rules/swaps { Move }
 pub type Order = play(Move) | skip
 
 // The number keys go by seat, from the front.
-live swaps = seats.filter(seat => seat != game.day.seat_of(:you)).map(seat => Command {
+live swaps = seats.filter(seat => seat != game.now.viewer).map(seat => Command {
   id: Order.play(:swap(seat)),
-  label: "Swap with {game.day.passenger_in(seat).label}",
+  label: "Swap with {game.day.name_in(seat)}",
   keys: "{seat + 1}",
 })
 

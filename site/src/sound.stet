@@ -22,7 +22,7 @@ task accompany {
   if game.act == :driving { @has_driven = true }
   if game.act == :waiting and not @has_driven { return }
   var elapsed = 0s
-  for tune in music.tunes(game.day, game.day.latest_sighting(:you), game.act) {
+  for tune in music.tunes(game.day, game.day.latest_sighting(game.watcher), game.act) {
     if tune.start > elapsed { await sleep(tune.start - elapsed) }
     elapsed = tune.start
     play(tune)

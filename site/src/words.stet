@@ -8,8 +8,6 @@ import ./rules/sightings { Sighting }
 
 pub fn priced(bag: Bag) -> Text { "the {bag.label} (${bag.worth})" }
 
-fn name(day: Day, seat: Seat) -> Text { day.passenger_in(seat).label }
-
 // What a passenger was seen to do on a leg, in a few words.
 pub fn deed(seen: Sighting, seat: Seat) -> Text {
   if seen.number == 0 { return "Just boarded" }
@@ -33,20 +31,20 @@ pub fn recap(day: Day, seen: Sighting) -> Text {
   partner = seen.partners[me]
   if partner != me {
     if seen.moves[me] == :swap(partner) {
-      return "You swapped with {name(day, partner)}, and got {bag}."
+      return "You swapped with {day.name_in(partner)}, and got {bag}."
     }
 
-    return "{name(day, partner)} took your bag, and left you {bag}."
+    return "{day.name_in(partner)} took your bag, and left you {bag}."
   }
 
   match seen.moves[me] {
     some(:swap(target)) if seen.moves[target] == :stay =>
-      "{name(day, target)} held on tight. You still have {bag}."
+      "{day.name_in(target)} held on tight. You still have {bag}."
     some(:swap(target)) =>
-      "{name(day, target)} swapped with someone else first. You still have {bag}."
+      "{day.name_in(target)} swapped with someone else first. You still have {bag}."
     some(:window) => "You aired your seat, and still have {bag}."
     else => {
-      grabbers = seats.filter(seat => seen.moves[seat] == :swap(me)).map(seat => name(day, seat))
+      grabbers = seats.filter(seat => seen.moves[seat] == :swap(me)).map(seat => day.name_in(seat))
       if grabbers.is_empty() {
         "You stayed put with {bag}."
       } else {
@@ -66,7 +64,7 @@ pub fn false_alarm(day: Day, seen: Sighting) -> Text? {
   seat = try seen.searched
   bag = seen.bag_in(seat)
   if bag == :durian { return none }
-  owner = if seat == seen.viewer { "your" } else { "{name(day, seat)}’s" }
+  owner = if seat == seen.viewer { "your" } else { "{day.name_in(seat)}’s" }
   "The conductor searched {owner} bag, and found only {bag.label}."
 }
 
@@ -98,7 +96,7 @@ pub fn tip(day: Day, seen: Sighting) -> Text? {
 // While a ride lasts, these sentences take nothing from the day but who sits where. The others that
 // are shown then aren't given the day at all.
 pub proof fn news_cannot_tell(a: Day, b: Day, seen: Sighting) {
-  require a.ride_number == b.ride_number
+  require a.ride_number == b.ride_number and a.players == b.players
   require 0 <= seen.number <= leg_count
   require if seen.viewer is some(seat) { seen.known[seat] is not none }
   require if seen.searched is some(seat) { seen.known[seat] is not none }
@@ -112,9 +110,9 @@ pub fn headline(day: Day) -> Text {
   me = day.seat_of(:you)
   match day.ride.fate() {
     :carried_off(seat) if seat == me => "You got off with the durian!"
-    :carried_off(seat) => "{name(day, seat)} got off with the durian."
+    :carried_off(seat) => "{day.name_in(seat)} got off with the durian."
     :confiscated(seat) if seat == me => "You were caught with the durian!"
-    :confiscated(seat) => "{name(day, seat)} was caught with the durian."
+    :confiscated(seat) => "{day.name_in(seat)} was caught with the durian."
     :aboard => "The durian is still aboard."
   }
 }

@@ -101,6 +101,8 @@ pub fn Day.passenger_in(self, seat: Seat) -> Passenger {
 
 pub fn Day.is_player_in(self, seat: Seat) -> Bool { @players.has(@passenger_in(seat)) }
 
+pub fn Day.name_in(self, seat: Seat) -> Text { @players.label(@passenger_in(seat)) }
+
 // Here and below, `watcher` is none for an onlooker.
 pub fn Day.viewpoint(self, watcher: Passenger?) -> Viewer { @seat_of(try watcher) }
 

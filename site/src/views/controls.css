@@ -30,6 +30,23 @@
 .move strong { display: flex; align-items: center; gap: 6px; font-size: 1rem }
 .move small { color: inherit; font-size: 0.76rem; font-weight: 400 }
 
+/* The cover's button is never where a move's button or Skip is, so a second tap lands on nothing. */
+.shared .news { justify-content: space-between }
+.shared:not(.cover) .news { grid-column: 1 / -1 }
+h2 { font-size: 1.35rem; font-weight: 800; overflow-wrap: anywhere }
+
+.uncover {
+  flex: none;
+  height: auto;
+  min-width: 9rem;
+  min-height: 56px;
+  border: 0;
+  background: var(--gold);
+  color: #2b2118;
+  font-size: 1.05rem;
+  font-weight: 800;
+}
+
 @media (height < 740px) {
   .controls { grid-template-columns: 1fr 150px 128px; min-height: 84px; padding-block: 6px; font-size: 0.85rem }
   .recap { font-size: 0.95rem }
@@ -40,4 +57,6 @@
   .controls { grid-template-columns: 1fr 1fr; align-items: stretch; padding: 10px }
   .news { grid-column: 1 / -1; order: 1; min-height: 4.5em; align-items: start; justify-content: space-between }
   .move { min-height: 68px }
+  .shared { min-height: 170px }
+  .cover .news { flex-direction: column; align-items: stretch; gap: 6px }
 }

@@ -1,11 +1,21 @@
-// What has just happened, what's ahead, and the two moves that aren't swaps.
+// What has just happened, what's ahead, and the two moves that aren't swaps. Between friends'
+// turns, the cover takes their place.
 import icons { Icon }
 import ../game
 import ../rules/route { ends_in_check }
 import ../words
 
+live next_player = game.day.name_in(game.day.turn())
+
+// No move's button is drawn for the group, since the focus or a highlight would stay on the last
+// one that was pressed.
 pub view Controls() {
-  <section class="panel controls" aria-label="Your move">
+  <section
+    class="panel controls"
+    class.shared={game.watcher is none}
+    class.cover={game.is_covered}
+    aria-label={if game.watcher is none { "For everyone" } else { "Your move" }}
+  >
     <div class="news">
       <div role="status"><News/></div>
       if game.is_acting_out {
@@ -13,19 +23,24 @@ pub view Controls() {
           <Icon name={icons.fast_forward}/>"Skip"
         </button>
       }
+      if game.is_covered {
+        <button class="uncover" autofocus on.click={game.uncover()}>"I'm {@next_player}"</button>
+      }
     </div>
-    <MoveButton
-      icon={icons.wind}
-      label="Open window"
-      hint="Airs your seat, but your bag can be taken"
-      on.choose={game.play(:window)}
-    />
-    <MoveButton
-      icon={icons.grab}
-      label="Stay put"
-      hint="Nobody can swap with you"
-      on.choose={game.play(:stay)}
-    />
+    if game.watcher is not none {
+      <MoveButton
+        icon={icons.wind}
+        label="Open window"
+        hint="Airs your seat, but your bag can be taken"
+        on.choose={game.play(:window)}
+      />
+      <MoveButton
+        icon={icons.grab}
+        label="Stay put"
+        hint="Nobody can swap with you"
+        on.choose={game.play(:stay)}
+      />
+    }
   </section>
 }
 
@@ -35,12 +50,16 @@ view News() {
 
   if game.act == :driving {
     <p class="recap">{words.under_way(@route, @next_leg)}</p>
+  } else if game.is_covered {
+    <h2>"Pass to {@next_player}"</h2>
   } else {
     <p class="recap">{words.recap(game.day, game.now)}</p>
   }
 
   if game.act == :searching { <p>"Bag check!"</p> }
-  if words.false_alarm(game.day, game.now) is some(search) and game.can_move { <p>{search}</p> }
+  if words.false_alarm(game.day, game.now) is some(search) and game.act == :waiting {
+    <p>{search}</p>
+  }
   if not game.is_acting_out {
     if words.tip(game.day, game.now) is some(tip) { <p class="tip">{tip}</p> }
     <p class="forecast" class.urgent={ends_in_check(@next_leg) or @route.is_dark(@next_leg)}>

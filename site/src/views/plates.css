@@ -34,7 +34,7 @@ h2 { font-size: 0.95rem; font-weight: 800; line-height: 1.1; text-align: center;
 .suspect .suspicion { color: var(--alarm); font-weight: 800 }
 .suspect .suspicion .track div { background: var(--alarm) }
 
-button, .holding { min-height: 32px; margin-top: auto; font-weight: 700 }
+button, .holding, .no-swap { min-height: 32px; margin-top: auto; font-weight: 700 }
 button { padding: 0; border: 0; background: var(--primary); color: var(--primary-foreground) }
 button:hover { filter: brightness(1.12) }
 .holding { display: grid; place-items: center; font-size: 0.85rem; text-transform: capitalize }
@@ -55,6 +55,6 @@ button:hover { filter: brightness(1.12) }
   h2 { font-size: min(3.1cqw, 0.85rem) }
   .deed { min-height: 2.5em }
   .holding { font-size: min(2.5cqw, 0.7rem) }
-  button, .holding { min-height: 42px }
+  button, .holding, .no-swap { min-height: 42px }
   button { gap: 2px; font-size: min(3.7cqw, 0.75rem) }
 }

@@ -12,11 +12,12 @@ pub view Plates() {
 }
 
 view Plate(seat: Seat) {
-  live passenger = game.day.passenger_in(seat)
+  live name = game.day.name_in(seat)
+  live is_mine = game.now.viewer == some(seat)
   live is_suspect = conductor.likeliest(game.now.suspicion) == seat
 
-  <li class="plate" class.mine={@passenger == :you} class.suspect={@is_suspect}>
-    <h2>{@passenger.label}</h2>
+  <li class="plate" class.mine={@is_mine} class.suspect={@is_suspect}>
+    <h2>{@name}</h2>
     <p class="deed">{words.deed(game.now, seat)}</p>
     <Gauge kind="smell" label="Smell" level={game.now.smell[seat]} most={120}/>
     <Gauge
@@ -27,17 +28,21 @@ view Plate(seat: Seat) {
     />
     if game.is_ride_over {
       <p class="holding">{game.day.ride.bag_at(seat)?.label else gone()}</p>
-    } else if @passenger == :you {
+    } else if @is_mine {
       <p class="holding">{game.now.bag_in(seat).label}</p>
     } else {
       if game.now.known[seat] is some(bag) { <p class="sr-only">"Has {words.priced(bag)}"</p> }
-      <button
-        aria-label="Swap with {@passenger.label}"
-        aria-disabled={not game.can_move}
-        on.click={game.play(:swap(seat))}
-      >
-        <Icon name={icons.arrow_left_right}/>"Swap"
-      </button>
+      if game.watcher is none {
+        <div class="no-swap"></div>
+      } else {
+        <button
+          aria-label="Swap with {@name}"
+          aria-disabled={not game.can_move}
+          on.click={game.play(:swap(seat))}
+        >
+          <Icon name={icons.arrow_left_right}/>"Swap"
+        </button>
+      }
     }
   </li>
 }

@@ -11,12 +11,15 @@ import ../rules/seats { Seat }
 // The seat that the pointer is over.
 var pointed_at: Seat? = none
 
-// The rival that a click would swap with.
-live target = if game.can_move and @pointed_at != game.day.seat_of(:you) {
-  @pointed_at
-} else {
-  none
+// Whoever gets the device next mustn't see who the last player was sizing up.
+task forget_aim {
+  restart on game.watcher
+
+  @pointed_at = none
 }
+
+// The passenger that a click would swap with.
+live target = if game.can_move and @pointed_at != game.now.viewer { @pointed_at } else { none }
 
 // Clicking a rival is only a short way to their Swap button, which is what a keyboard uses.
 pub view Stage() {
@@ -56,7 +59,7 @@ fn animate(canvas: HTMLCanvasElement) {
   loop {
     clock = await Window.next_frame() / 1000.0
     var scene = film.frame(game.day, game.sightings, game.act, game.seconds_into_act())
-    if @target is some(seat) { scene.aim(game.day.seat_of(:you), seat) }
+    if @target is some(seat) and game.now.viewer is some(own) { scene.aim(own, seat) }
     fit(canvas, pen)
     if Window.matches_media("(prefers-reduced-motion: reduce)") {
       picture.draw(pen, Scene { ..scene, traveled: 0.0 }, 0.0)

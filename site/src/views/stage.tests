@@ -6,7 +6,7 @@ with test_tabs
 // The picture is 1100 units wide, and its seats are at 230, 390, 550, 710 and 870.
 fn scale(tab: BrowserTab) -> F64 { tab.bounding_box(css("canvas")).width / 1100.0 }
 
-fn click_at(tab: BrowserTab, x: F64, y: F64) {
+pub fn click_at(tab: BrowserTab, x: F64, y: F64) {
   tab.point_at(css("canvas"), x * scale(tab), y * scale(tab))
   tab.pointer_down()
   tab.pointer_up()
@@ -28,7 +28,7 @@ test "a click on a rival swaps with them, and a click elsewhere does nothing" {
 }
 
 // A card's face is cream and its back is blue.
-fn cards_face_up(tab: BrowserTab) -> List<Bool> {
+pub fn cards_face_up(tab: BrowserTab) -> List<Bool> {
   [230.0, 390.0, 550.0, 710.0, 870.0].map(x => color_at(tab, x - 26.0, 302.0).r > 200)
 }
 

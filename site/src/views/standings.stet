@@ -12,9 +12,9 @@ pub view Standings() {
 pub view Ranking() {
   <ol class="ranking">
     for standing in game.standings {
-      <li class.mine={standing.passenger == :you}>
+      <li class.mine={game.watcher == some(standing.passenger)}>
         <span class="place">"{standing.place}"</span>
-        <span class="who">{standing.passenger.label}</span>
+        <span class="who">{game.day.players.label(standing.passenger)}</span>
         <small>{words.belongings(standing.haul)}</small>
         <b>"${standing.haul.total()}"</b>
       </li>

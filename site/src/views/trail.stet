@@ -35,7 +35,9 @@ pub view Trail() {
       aria-label="The smell at each seat and the swaps, stop by stop"
     >
       for seat in seats {
-        <text class="name" x={column_x(seat)} y="12">{game.day.passenger_in(seat).nickname}</text>
+        <text class="name" x={column_x(seat)} y="12">
+          {game.day.players.nickname(game.day.passenger_in(seat))}
+        </text>
       }
       for leg in 0..stop_names.size { <Stop leg={leg}/> }
       for seen in game.seen key seen.number { <Evidence seen={seen}/> }

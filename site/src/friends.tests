@@ -1,0 +1,177 @@
+// Friends who pass one device round. "The five" sit as Di, Ed, Ana, Ben and Cy on day 10.
+import json
+import test_tabs { BrowserTab, css, open_tab, wait }
+import ./app { open_saved }
+import ./game { saved_day, smells }
+import ./rules/journal { Journal, Step }
+import ./rules/players { party }
+import ./rules/swaps { Move, Moves }
+import ./views/stage { cards_face_up, click_at }
+
+with test_tabs
+
+pub const five: List<Text> = ["Di", "Ed", "Ana", "Ben", "Cy"]
+
+pub fn day_of(count: Int, moves: [Move]) -> Journal {
+  Journal { seed: 10, players: party(count), steps: moves.map(move => Step.play(move)) }
+}
+
+pub fn cover(tab: BrowserTab) -> List<Text> { tab.texts(css(".cover h2")) }
+
+pub fn take_turn(tab: BrowserTab, name: Str, label: Str) {
+  tab.click("I'm {name}")
+  tab.click(label)
+}
+
+fn suspicions(tab: BrowserTab) -> List<Text> { tab.texts(css(".suspicion b")) }
+
+// The bags that the page gives in words, and the cards that it paints face up.
+fn bags_shown(tab: BrowserTab) -> (List<Text>, List<Bool>) {
+  wait(600ms)
+  (tab.texts(css(".plate :is(.holding, .sr-only)")), cards_face_up(tab))
+}
+
+const no_bags: (List<Text>, List<Bool>) = ([], [false, false, false, false, false])
+
+test "each player sees only their own bag, and a cover shows none" {
+  set_time_limit(120s)
+  tab = open_saved(day_of(5, []))
+  expect tab.texts(css(".plate h2")) == five and tab.texts(css(".trail .name")) == five
+  for seat, bag in ["buns", "leeks", "durian", "mangosteens", "bananas"] {
+    expect cover(tab) == ["Pass to {five[seat]}"] and smells(tab) == ["0", "0", "48", "48", "0"]
+    expect bags_shown(tab) == no_bags
+    tab.click("I'm {five[seat]}")
+    expect bags_shown(tab) == ([bag], List.filled_by(5, other => other == seat))
+    expect tab.texts(css(".mine :is(h2, .who)")) == [five[seat], five[seat]]
+    tab.click("Stay put")
+  }
+
+  expect tab.is_visible("On to Temple Street…") and bags_shown(tab) == no_bags
+}
+
+test "no key or click makes a move under a cover, and they all do in a turn" {
+  tab = open_saved(day_of(5, []))
+  for key in ["s", "w", "1", "2", "3", "4", "5", "escape"] { tab.press(key) }
+  click_at(tab, 390.0, 340.0)
+  expect cover(tab) == ["Pass to Di"] and saved_day(tab) == day_of(5, [])
+
+  tab.click("I'm Di")
+  tab.press("1")
+  tab.press("3")
+  tab.click("I'm Ed")
+  click_at(tab, 390.0, 340.0)
+  click_at(tab, 550.0, 340.0)
+  take_turn(tab, "Ana", "Swap with Cy")
+  expect saved_day(tab) == day_of(5, [:swap(2), :swap(2), :swap(4)])
+}
+
+test "five who stay put get Ana caught, and the next ride starts with Cy" {
+  set_time_limit(120s)
+  tab = open_saved(day_of(5, []))
+  for _ in 0..3 {
+    for name in five { take_turn(tab, name, "Stay put") }
+    tab.click("Skip")
+  }
+
+  expect suspicions(tab) == ["0", "36", "174", "172", "36"]
+  expect tab.texts(css(".ranking :is(.who, b)"))
+    == ["Ben", "$9", "Di", "$7", "Cy", "$6", "Ed", "$5", "Ana", "$0"]
+  tab.click("Next ride")
+  expect cover(tab) == [] and tab.texts(css(".plate :is(.holding, .sr-only)")) == []
+  wait(1300ms)
+  expect cover(tab) == ["Pass to Cy"]
+}
+
+// Ana plants the durian on Di in the first tunnel, and Di airs her seat just enough.
+pub const heist: [Moves; 6] = [
+  [:stay; 5],
+  [:window, :stay, :swap(0), :stay, :stay],
+  [:window, :stay, :stay, :stay, :stay],
+  [:stay; 5],
+  [:stay; 5],
+  [:window, :stay, :stay, :stay, :stay],
+]
+
+test "Di is handed the durian in a tunnel, and gets off with it" {
+  set_time_limit(120s)
+  tab = open_saved(day_of(5, []))
+  for stop, moves in heist {
+    if stop == 3 {
+      expect suspicions(tab) == ["12", "84", "126", "124", "36"]
+      expect tab.is_visible("The conductor searched Ana’s bag, and found only buns.")
+    }
+
+    // The searched bag keeps its sticker until the second tunnel.
+    expect tab.texts(css(".plate .sr-only")) == if stop == 3 { ["Has the buns ($3)"] } else { [] }
+    for seat, move in moves {
+      tab.click("I'm {five[seat]}")
+      if stop == 2 and seat == 0 {
+        expect tab.is_visible("Ana took your bag, and left you the durian ($15).")
+      }
+
+      tab.press(match move {
+        :stay => "s"
+        :window => "w"
+        :swap(other) => "{other + 1}"
+      })
+    }
+
+    tab.click("Skip")
+  }
+
+  expect suspicions(tab) == ["74", "123", "67", "60", "39"]
+  expect tab.texts(css(".suspect :is(h2, .holding)")) == ["Ed", "leeks"]
+  expect tab.is_visible("Di got off with the durian.")
+  expect tab.texts(css(".ranking :is(.who, b)"))
+    == ["Di", "$19", "Ben", "$9", "Ana", "$7", "Cy", "$6", "Ed", "$5"]
+}
+
+test "two friends ride with three rivals" {
+  tab = open_saved(day_of(2, []))
+  expect tab.texts(css(".plate h2")) == ["Siti", "Mr Tan", "Ana", "Ben", "Uncle Raj"]
+  take_turn(tab, "Ana", "Stay put")
+  take_turn(tab, "Ben", "Swap with Ana")
+  tab.click("Skip")
+  tab.click("I'm Ana")
+  expect tab.is_visible("You held off Mr Tan and Ben, and still have the durian ($15).")
+  expect smells(tab) == ["0", "66", "84", "18", "0"]
+}
+
+test "a reload comes up on the cover of whoever is due, and keeps the earlier moves" {
+  tab = open_saved(day_of(5, []))
+  for name in five[..2] { take_turn(tab, name, "Stay put") }
+  tab.click("I'm Ana")
+  tab.reload()
+  expect cover(tab) == ["Pass to Ana"] and bags_shown(tab) == no_bags
+  for name in five[2..] { take_turn(tab, name, "Stay put") }
+  tab.click("Skip")
+  expect smells(tab) == ["0", "66", "84", "18", "0"]
+}
+
+test "a turn is uncovered in one tab only, and is played once if both have it open" {
+  first = open_saved(day_of(5, []))
+  first.click("I'm Di")
+  second = open_tab("/")
+  wait(100ms)
+  expect cover(first) == [] and cover(second) == ["Pass to Di"]
+
+  take_turn(second, "Di", "Open window")
+  wait(100ms)
+  first.press("s")
+  expect cover(first) == ["Pass to Ed"] and saved_day(first) == day_of(5, [:window])
+  second.click("I'm Ed")
+  wait(100ms)
+  expect cover(first) == ["Pass to Ed"]
+}
+
+test "a tab that slept through a turn neither plays it again nor uncovers the next" {
+  tab = open_saved(day_of(5, []))
+  tab.click("I'm Di")
+  tab.store(:local, "journal", json.encode(day_of(5, [:window])), is_heard: false)
+  tab.click("Stay put")
+  expect cover(tab) == ["Pass to Ed"] and saved_day(tab) == day_of(5, [:window])
+
+  tab.store(:local, "journal", json.encode(day_of(5, [:window, :stay])), is_heard: false)
+  tab.click("I'm Ed")
+  expect cover(tab) == ["Pass to Ana"]
+}
