@@ -99,7 +99,7 @@ test "a double click makes one move, and a skipped leg doesn't cut the next one 
 }
 
 // What a player or a screen reader could notice: the words, the marks, the chart and the cards.
-fn appearance(tab: BrowserTab) -> (Text, List<Int>, List<BoundingBox>, List<TestColor>) {
+pub fn appearance(tab: BrowserTab) -> (Text, List<Int>, List<BoundingBox>, List<TestColor>) {
   marks = ["*", "[class]", ".suspect", ".urgent", ".won", ".lost", ".swap", ".durian", ".aired"]
   scale = tab.bounding_box(css("canvas")).width / 1100.0
   (

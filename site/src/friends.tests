@@ -1,7 +1,9 @@
 // Friends who pass one device round. "The five" sit as Di, Ed, Ana, Ben and Cy on day 10.
 import json
-import test_tabs { BrowserTab, css, open_tab, wait }
-import ./app { open_saved }
+import test_tabs { BoundingBox, BrowserTab, TestColor, css, open_tab, wait }
+import ./app { appearance, open_saved }
+import ./art/film
+import ./art/music
 import ./game { saved_day, smells }
 import ./rules/journal { Journal, Step }
 import ./rules/players { party }
@@ -92,6 +94,12 @@ pub const heist: [Moves; 6] = [
   [:window, :stay, :stay, :stay, :stay],
 ]
 
+table key_of(move: Move) -> Text {
+  :stay        => "s"
+  :window      => "w"
+  :swap(other) => "{other + 1}"
+}
+
 test "Di is handed the durian in a tunnel, and gets off with it" {
   set_time_limit(120s)
   tab = open_saved(day_of(5, []))
@@ -109,11 +117,7 @@ test "Di is handed the durian in a tunnel, and gets off with it" {
         expect tab.is_visible("Ana took your bag, and left you the durian ($15).")
       }
 
-      tab.press(match move {
-        :stay => "s"
-        :window => "w"
-        :swap(other) => "{other + 1}"
-      })
+      tab.press(key_of(move))
     }
 
     tab.click("Skip")
@@ -174,4 +178,92 @@ test "a tab that slept through a turn neither plays it again nor uncovers the ne
   tab.store(:local, "journal", json.encode(day_of(5, [:window, :stay])), is_heard: false)
   tab.click("I'm Ed")
   expect cover(tab) == ["Pass to Ana"]
+}
+
+// The page's appearance, and what has the focus or is lit up by the pointer.
+type Look = ((Text, List<Int>, List<BoundingBox>, List<TestColor>), List<Text>)
+
+fn look(tab: BrowserTab) -> Look {
+  wait(600ms)
+  (appearance(tab), tab.texts(css(":focus, .move:hover, .plate button:hover, .aiming")))
+}
+
+// The drive to stop 2, the five covers after it, and the turns of Ed, Ben and Cy.
+fn after_the_tunnel(moves: [Move]) -> List<Look> {
+  tab = open_saved(day_of(5, moves[..9]))
+  tab.set_reduced_motion(true)
+  take_turn(tab, "Cy", "Stay put")
+  var looks = List.filled_by(5, _ => look(tab))
+  for name in five {
+    looks.push(look(tab))
+    tab.click("I'm {name}")
+    if name is "Ed" | "Ben" | "Cy" { looks.push(look(tab)) }
+    tab.click(if name == "Di" { "Open window" } else { "Stay put" })
+  }
+
+  tab.close()
+  looks
+}
+
+test "a swap in a tunnel shows and sounds to nobody but the two who made it" {
+  set_time_limit(120s)
+  planted = heist[0][..] + heist[1]
+  var kept = copy planted
+  kept[7] = :stay
+  expect after_the_tunnel(planted) == after_the_tunnel(kept)
+
+  (a, b) = (day_of(5, planted).replay(), day_of(5, kept).replay())
+  expect a.ride.latest().deal != b.ride.latest().deal
+  expect music.tunes(a, a.latest_sighting(none), :driving)
+    == music.tunes(b, b.latest_sighting(none), :driving)
+  for time in List.filled_by(33, tenths => F64(tenths) / 10.0) {
+    expect film.frame(a, a.seen_by(none), :driving, time)
+      == film.frame(b, b.seen_by(none), :driving, time)
+  }
+}
+
+fn bens_turn_after(label: Str) -> List<Look> {
+  tab = open_saved(day_of(2, []))
+  tab.set_reduced_motion(true)
+  take_turn(tab, "Ana", label)
+  covered = look(tab)
+  tab.click("I'm Ben")
+  looks = [covered, look(tab)].list()
+  tab.close()
+  looks
+}
+
+test "choosing last tells Ben nothing of Ana's move" {
+  set_time_limit(120s)
+  after_staying = bens_turn_after("Stay put")
+  expect bens_turn_after("Open window") == after_staying
+  expect bens_turn_after("Swap with Ben") == after_staying
+}
+
+fn drive_after(label: Str) -> List<Look> {
+  tab = open_saved(day_of(5, [Move.stay; 9]))
+  tab.set_reduced_motion(true)
+  tab.click("I'm Cy")
+  tab.press_in(label, "enter")
+  driving = look(tab)
+  tab.press("tab")
+  looks = [driving, look(tab)].list()
+  tab.close()
+  looks
+}
+
+test "the focus doesn't give away the last player's move in a tunnel" {
+  set_time_limit(120s)
+  expect drive_after("Swap with Di") == drive_after("Stay put")
+}
+
+test "the next player doesn't see who the last one was pointing at" {
+  tab = open_saved(day_of(2, []))
+  tab.click("I'm Ana")
+  tab.hover(css("canvas"))
+  tab.point_at(css("canvas"), 330.0, 280.0)
+  expect tab.count(css(".aiming")) == 1
+  tab.press("2")
+  tab.press("enter")
+  expect tab.is_visible("Stay put") and tab.count(css(".aiming")) == 0
 }
