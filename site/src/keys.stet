@@ -21,9 +21,14 @@ pub live commands: List<Command<Order>> = @swaps + [
 
 var listener = shortcuts.Listener()
 
-// A key that's held down makes only one move.
+// A key that's held down makes only one move. Among friends, it doesn't press the button that has
+// just taken the focus either.
 pub fn press(event: KeyEvent) {
-  if event.repeat { return }
+  if event.repeat {
+    if not game.is_alone and event.key is "Enter" | " " { event.prevent_default() }
+    return
+  }
+
   order = @listener.press(event, @commands) else return
   match order {
     :play(move) => game.play(move)
