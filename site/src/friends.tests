@@ -267,3 +267,21 @@ test "the next player doesn't see who the last one was pointing at" {
   tab.press("enter")
   expect tab.is_visible("Stay put") and tab.count(css(".aiming")) == 0
 }
+
+test "starting over keeps the players and covers the screen, and a link starts a day alone" {
+  tab = open_saved(day_of(5, [:stay]))
+  tab.click("I'm Ed")
+  tab.click("Start a new day")
+  tab.click("New day")
+  expect tab.count(css(".holding")) == 0
+  wait(1300ms)
+  expect bags_shown(tab) == no_bags
+  expect cover(tab) == ["Pass to Di"] and saved_day(tab).players == party(5)
+
+  // One player's move is enough to be asked about.
+  take_turn(tab, "Di", "Stay put")
+  tab.visit("/?day=10")
+  tab.click("New day")
+  expect saved_day(tab) == Journal { seed: 10 }
+  expect tab.is_visible("You board with the durian ($15).")
+}

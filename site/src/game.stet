@@ -104,7 +104,7 @@ fn change_to(take next: Journal) -> Bool {
 
 fn record(step: Step) -> Bool {
   if not change_to(Journal { ..@journal, steps: @journal.steps + [step] }) { return false }
-  if @day.is_over() {
+  if @day.is_over() and @is_alone {
     total = @day.haul_of(:you).total()
     @best.change(it => it = max(it, total))
   }
@@ -128,7 +128,7 @@ pub fn next_ride() {
 }
 
 pub fn new_day() {
-  if change_to(Journal { seed: Random.below(seed_count) }) { act_out(:deal) }
+  if change_to(Journal { seed: Random.below(seed_count), players: @journal.players }) { act_out(:deal) }
 }
 
 pub fn skip() {

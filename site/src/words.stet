@@ -2,6 +2,7 @@
 import ./rules/bags { Bag }
 import ./rules/day { Day, Standing }
 import ./rules/hauls { Haul }
+import ./rules/players { Players }
 import ./rules/route { Route, ends_in_check, leg_count, stop_names }
 import ./rules/seats { Seat, seats }
 import ./rules/sightings { Sighting }
@@ -105,13 +106,15 @@ pub proof fn news_cannot_tell(a: Day, b: Day, seen: Sighting) {
   claim tip(a, seen) == tip(b, seen)
 }
 
+// An ending is shown to everyone, so only a lone player is called "you".
+fn is_you(day: Day, seat: Seat) -> Bool { day.players.is_alone() and day.is_player_in(seat) }
+
 // How the ride ended.
 pub fn headline(day: Day) -> Text {
-  me = day.seat_of(:you)
   match day.ride.fate() {
-    :carried_off(seat) if seat == me => "You got off with the durian!"
+    :carried_off(seat) if is_you(day, seat) => "You got off with the durian!"
     :carried_off(seat) => "{day.name_in(seat)} got off with the durian."
-    :confiscated(seat) if seat == me => "You were caught with the durian!"
+    :confiscated(seat) if is_you(day, seat) => "You were caught with the durian!"
     :confiscated(seat) => "{day.name_in(seat)} was caught with the durian."
     :aboard => "The durian is still aboard."
   }
@@ -119,28 +122,44 @@ pub fn headline(day: Day) -> Text {
 
 // What the ride's ending won or cost.
 pub fn reckoning(day: Day) -> Text {
-  me = day.seat_of(:you)
-  takings = "You keep {priced(day.ride.latest().deal.bags[me])}."
+  var sentences = List<Text>()
   match day.ride.fate() {
-    :carried_off(seat) if seat == me =>
-      "That’s ${Bag.durian.worth}, and no conductor can take it back."
-    :confiscated(seat) => {
-      lost = day.haul_before_ride(day.passenger_in(seat)).shopping
-      fine = if lost == 0 {
-        "There was no other shopping to lose."
-      } else {
-        "That costs ${lost} of other shopping."
-      }
+    :carried_off(seat) if day.is_player_in(seat) =>
+      sentences.push("That’s ${Bag.durian.worth}, and no conductor can take it back.")
+    :confiscated(seat) => sentences.push(fine(day.haul_before_ride(day.passenger_in(seat))))
+    else => {}
+  }
 
-      if seat == me { fine } else { "{fine} {takings}" }
-    }
-    else => takings
+  if takings(day) is some(kept) { sentences.push(kept) }
+  sentences.join(" ")
+}
+
+fn fine(haul: Haul) -> Text {
+  if haul.shopping == 0 {
+    "There was no other shopping to lose."
+  } else {
+    "That costs ${haul.shopping} of other shopping."
   }
 }
 
-pub fn day_headline(standings: [Standing]) -> Text {
+// What the players who haven't got the durian keep.
+fn takings(day: Day) -> Text? {
+  bags = day.ride.latest().deal.bags
+  keepers = seats.filter(seat => day.is_player_in(seat) and bags[seat] != :durian)
+  first = try keepers.first()
+  verb = if is_you(day, first) { "keep" } else { "keeps" }
+  parts = keepers.map(seat => if seat == first {
+    "{day.name_in(seat)} {verb} {priced(bags[seat])}"
+  } else {
+    "{day.name_in(seat)} {priced(bags[seat])}"
+  })
+
+  "{listed(parts)}."
+}
+
+pub fn day_headline(players: Players, standings: [Standing]) -> Text {
   winners: List<Text> =
-    standings.filter(standing => standing.place == 1).map(it => it.passenger.label)
+    standings.filter(standing => standing.place == 1).map(it => players.label(it.passenger))
   match winners {
     ["You"] => "You win the day!"
     [winner] => "{winner} wins the day"

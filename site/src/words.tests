@@ -1,4 +1,6 @@
 import ./rules/day { staged }
+import ./rules/passengers { Passenger }
+import ./rules/players { party }
 import ./rules/swaps { Moves }
 
 fn recap_of(moves: Moves) -> Text {
@@ -71,9 +73,11 @@ test "an ending names who had the durian, and what the player gets" {
 test "a day can be won or shared" {
   first = Standing { passenger: :you, place: 1, haul: Haul {} }
   rival = Standing { passenger: :tan, place: 1, haul: Haul {} }
-  expect day_headline([first, Standing { ..rival, place: 2 }]) == "You win the day!"
-  expect day_headline([rival, Standing { ..first, place: 2 }]) == "Mr Tan wins the day"
-  expect day_headline([first, rival]) == "You and Mr Tan share the day"
+  expect day_headline(party(1), [first, Standing { ..rival, place: 2 }]) == "You win the day!"
+  expect day_headline(party(1), [rival, Standing { ..first, place: 2 }]) == "Mr Tan wins the day"
+  expect day_headline(party(1), [first, rival]) == "You and Mr Tan share the day"
+  expect day_headline(party(2), [first, Standing { ..rival, place: 2 }]) == "Ana wins the day"
+  expect day_headline(party(5), [first, rival]) == "Ana and Ed share the day"
 }
 
 test "a fine is the shopping of whoever was caught" {
@@ -85,4 +89,27 @@ test "a fine is the shopping of whoever was caught" {
   // The first ride left Siti with $5 and the player with nothing.
   expect headline(day) == "Siti was caught with the durian."
   expect reckoning(day) == "That costs $5 of other shopping. You keep the leeks ($1)."
+}
+
+test "among friends, an ending names the players" {
+  airing: Moves = [:stay, :stay, :window, :stay, :stay]
+  escaped = staged([], [airing; 6], player_count: 2)
+  expect headline(escaped) == "Ana got off with the durian."
+  expect reckoning(escaped)
+    == "That’s $15, and no conductor can take it back. Ben keeps the buns ($3)."
+
+  caught = staged([], [[:stay, :stay, :stay, :window, :stay]; 3], player_count: 4)
+  expect headline(caught) == "Ana was caught with the durian."
+  expect reckoning(caught)
+    == "That costs $4 of other shopping. Di keeps the leeks ($1), Ben the buns ($3) and Cy the mangosteens ($5)."
+}
+
+test "a searched bag is called yours only in your own turn" {
+  day = staged([], [[:stay, :stay, :window, :stay, :stay]; 3], player_count: 2)
+  expect false_alarm(day, day.latest_sighting(:mei))
+    == "The conductor searched your bag, and found only buns."
+  for watcher in [none, some(Passenger.you)] {
+    expect false_alarm(day, day.latest_sighting(watcher))
+      == "The conductor searched Ben’s bag, and found only buns."
+  }
 }

@@ -209,7 +209,7 @@ fn ending(day: Day, seen: Sighting, time: F64) -> Scene {
       for other in seats { now.figures[other].gaze = F64(seat - other).clamp(-1.0, 1.0) }
       now.figures[seat].mood = :joyful
       now.figures[seat].pose = :cheering
-      now.has_confetti = day.passenger_in(seat) == :you
+      now.has_confetti = day.is_player_in(seat)
     }
     :aboard => panic("the ride isn't over")
   }

@@ -33,7 +33,7 @@ pub fn tunes(day: Day, seen: Sighting, act: Act) -> List<Tune> {
       seat = seen.searched else panic("only a check has a search")
       [whistle, if seen.bag_in(seat) == :durian { groan } else { relief }]
     }
-    :waiting => if day.ride.fate() == :carried_off(day.seat_of(:you)) { [fanfare] } else { [] }
+    :waiting => if day.has_player_got_away() { [fanfare] } else { [] }
   }
 }
 

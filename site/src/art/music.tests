@@ -31,3 +31,12 @@ test "there's a fanfare only for the player's own getaway" {
   expect tunes_of(staged([], [airing; 5]), :waiting) == []
   expect tunes_of(staged([6], [airing, airing, airing, airing, airing, dumping]), :waiting) == []
 }
+
+test "a friend's getaway gets the fanfare and the confetti too" {
+  dumping: Moves = [:window, :stay, :swap(0), :window, :stay]
+  for count in [3, 4] {
+    day = staged([6], [airing, airing, airing, airing, airing, dumping], player_count: count)
+    expect tunes_of(day, :waiting) == if count == 4 { [fanfare] } else { [] }
+    expect film.frame(day, day.seen_by(none), :waiting, 1.0).has_confetti == (count == 4)
+  }
+}

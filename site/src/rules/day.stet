@@ -119,6 +119,10 @@ pub fn Day.latest_sighting(self, watcher: Passenger?) -> Sighting {
 
 pub fn Day.is_riding(self) -> Bool { @ride.fate() == :aboard }
 
+pub fn Day.has_player_got_away(self) -> Bool {
+  @ride.fate() is :carried_off(seat) and @is_player_in(seat)
+}
+
 pub fn Day.is_over(self) -> Bool { @ride_number == ride_count and not @is_riding() }
 
 // The seat of the player who is to choose next.

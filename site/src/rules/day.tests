@@ -123,8 +123,8 @@ test "friends who move as the rivals would have get the very day that a lone pla
 
 // A first ride in which everyone's moves are given. The player boards with the durian in the middle
 // seat, and the others are Siti, Mr Tan, Auntie Mei and Uncle Raj, from the front.
-pub fn staged(tunnels: List<Int>, legs: [swaps.Moves]) -> Day {
+pub fn staged(tunnels: List<Int>, legs: [swaps.Moves], player_count: Int = 1) -> Day {
   var staged_ride = ride.boarded(tunnels)
   for moves in legs { staged_ride.advance(moves, :backward) }
-  Day { ..Day(0), ride: staged_ride }
+  Day { ..Day(0, party(player_count)), ride: staged_ride }
 }

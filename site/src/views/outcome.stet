@@ -8,13 +8,11 @@ import ./standings { Ranking }
 
 pub view Outcome() {
   var shows_results = false
-  live fate = game.day.ride.fate()
-  live me = game.day.seat_of(:you)
 
   <section
     class="panel outcome"
-    class.won={@fate == :carried_off(@me)}
-    class.lost={@fate == :confiscated(@me)}
+    class.won={game.day.has_player_got_away()}
+    class.lost={game.day.ride.fate() is :confiscated(seat) and game.day.is_player_in(seat)}
   >
     <div id="outcome">
       <h2>{words.headline(game.day)}</h2>
@@ -46,9 +44,13 @@ view Results(on.close) {
   }
 
   <dialog.Dialog class="results" aria-label="Final results" on.close={on.close()}>
-    <h2 tabindex="-1" autofocus>{words.day_headline(game.standings)}</h2>
+    <h2 tabindex="-1" autofocus>{words.day_headline(game.day.players, game.standings)}</h2>
     <Ranking/>
-    <p class="note">"Your best day so far is ${game.best_haul}."</p>
+    if game.is_alone {
+      <p class="note">"Your best day so far is ${game.best_haul}."</p>
+    } else if game.best_haul > 0 {
+      <p class="note">"The best day played alone is ${game.best_haul}."</p>
+    }
     <footer>
       <button on.click={await copy_link()}><Icon name={icons.link}/>"Challenge a friend"</button>
       <button class="primary" on.click={game.new_day()}>"Play another day"</button>

@@ -1,5 +1,9 @@
 import test_tabs { BrowserTab, css, role, wait }
-import ../app { make_move, open_day }
+import ../app { make_move, open_day, open_saved }
+import ../friends { cover, day_of, heist, take_turn }
+import ../game { saved_day }
+import ../rules/journal { Journal }
+import ../rules/players { party }
 
 with test_tabs
 
@@ -74,4 +78,36 @@ test "five rides lead to the results, and then to a new day" {
   tab.click("Play another day")
   expect tab.is_visible("Ride 1 of 5") and not tab.is_visible(role(:dialog))
   expect totals(tab) == ["$4", "$4", "$4", "$4", "$4"]
+}
+
+test "friends are all shown the ride's true chart, and nothing there says you" {
+  tab = open_saved(day_of(5, heist.flat_map(moves => moves)))
+  expect tab.is_visible("Di got off with the durian.") and tab.count(css(".won")) == 1
+  expect tab.count(css(".trail .unseen")) == 2 and tab.count(css(".trail .durian")) == 7
+  expect tab.is_visible("a swap in the dark") and tab.count(css(".mine")) == 0
+  expect not tab.texts(css("main, aside")).join(" ").lower_ascii().contains("you")
+}
+
+test "a day with friends isn't a best day, and the next one keeps their names" {
+  set_time_limit(120s)
+  var journal = Journal { seed: 21, players: party(2) }
+  while not journal.replay().is_over() {
+    journal.steps.push(if journal.replay().is_riding() { :play(:window) } else { :board_next })
+  }
+
+  expect journal.replay().haul_of(:you).total() > 20
+  _ = journal.steps.pop()
+  tab = open_saved(journal)
+  tab.store(:local, "best-haul", "20")
+  take_turn(tab, journal.replay().name_in(journal.replay().turn()), "Open window")
+  tab.click("Skip")
+  tab.click("Final results")
+  expect tab.is_visible("The best day played alone is $20.")
+  expect tab.stored(:local, "best-haul") == "20"
+  expect not tab.texts(css("dialog")).join(" ").lower_ascii().contains("you")
+
+  tab.click("Play another day")
+  wait(1300ms)
+  expect cover(tab) == ["Pass to Ana"] and saved_day(tab).players == party(2)
+  expect saved_day(tab).steps == [] and saved_day(tab).seed != journal.seed
 }

@@ -126,7 +126,8 @@ view Legend() {
     if game.is_ride_over {
       <li><svg viewBox="-8 -8 16 16"><path class="durian" d="M-6 0 H6"/></svg>"the durian"</li>
       <li>
-        <svg viewBox="-8 -8 16 16"><path class="swap unseen" d="M-7 0 H8"/></svg>"a swap you missed"
+        <svg viewBox="-8 -8 16 16"><path class="swap unseen" d="M-7 0 H8"/></svg>
+        if game.is_alone { "a swap you missed" } else { "a swap in the dark" }
       </li>
     }
   </ul>
