@@ -1,0 +1,57 @@
+fn refusal_of(typed: List<Text>) -> Refusal? {
+  _ = players_named(typed) catch refusal { return refusal }
+  none
+}
+
+test refusal_of {
+  ["Ana", " ana "]                  => :bad_name(1, :taken)
+  ["Ana", "Ben", "Cy", "Di", "BEN"] => :bad_name(4, :taken)
+  ["Émile", "e\u{301}MILE"]         => :bad_name(1, :taken)
+  ["", "Ben"]                       => :bad_name(0, :blank)
+  ["Ana", " \u{a0}\u{3000}"]        => :bad_name(1, :blank)
+  ["Ana", "Bartholomew"]            => :bad_name(1, :too_long)
+  ["you", "Ben"]                    => :bad_name(0, :you)
+  ["Ana", "Ben", "Cy", "Di", "YOU"] => :bad_name(4, :you)
+  ["Ana", "Siti"]                   => :bad_name(1, :rival(:siti))
+  ["raj", "Ben"]                    => :bad_name(0, :rival(:raj))
+  ["Ana", "uncle raj"]              => :bad_name(1, :rival(:raj))
+  ["Ana", "Ben", "Cy", "Tan"]       => :bad_name(3, :rival(:tan))
+}
+
+test "a name is trimmed, and then may have ten characters of any kind" {
+  expect players_named(["  Bartholome ", "b"]).names == ["Bartholome", "b"]
+  for character in ["é", "e\u{301}", "榴", "👩‍👩‍👧"] {
+    expect refusal_of(["Ana", character.repeat(10)]) is none
+    expect refusal_of(["Ana", character.repeat(11)]) == Refusal.bad_name(1, :too_long)
+  }
+}
+
+test "a rival's name is free once they have given up their place" {
+  expect refusal_of(["Ana", "Mei"]) is none and refusal_of(["Auntie Mei", "Ben"]) is none
+  expect refusal_of(["Mr Tan", "Siti", "Raj", "Mei", "Tan"]) is none
+}
+
+test "a lone player needs no name" {
+  expect players_named([""]).is_alone() and players_named(["Siti"]).is_alone()
+}
+
+type Pick = Int where 0 <= it < 12
+
+test "whatever is accepted, no two passengers go by the same name" (picks: [Pick; 5]) {
+  pool: List<Text> = [
+    "Ana", " ANA", "Ben", "Cy", "Di", "you", "mei", "Auntie Mei", "RAJ", "siti ", "Tan", "mr tan",
+  ]
+  for count in 1..=5 {
+    players = players_named(picks[..count].map(pick => pool[pick])) catch _ { continue }
+    expect Set.of(Passenger.all.map(it => players.label(it).lower_ascii())).size == 5
+    expect Set.of(Passenger.all.map(it => players.nickname(it).lower_ascii())).size == 5
+  }
+}
+
+test "a day number is a whole number, as in a link, or is left blank" {
+  expect day_number("") is none and day_number("  ") is none
+  expect day_number(" 10 ") == 10 and day_number("0") == 0 and day_number("-3") == -3
+  for typed in ["ten", "1.5", "1 0", "99999999999999999999"] {
+    expect day_number(typed) fails Refusal.bad_number
+  }
+}
