@@ -6,6 +6,7 @@ import widgets/dialog
 import ./art/film { Act }
 import ./rules/journal { Journal, Step }
 import ./rules/passengers { Passenger }
+import ./rules/players { Players }
 import ./rules/swaps { Move }
 
 const seed_count = 1_000_000
@@ -50,6 +51,10 @@ pub live is_covered = @is_at_stop and @watcher is none
 pub live is_acting_out = @act is :driving | :searching
 pub live is_ride_over = @act == :waiting and not @day.is_riding()
 
+// The day is over as soon as its last move is made, but nobody knows until that's shown.
+pub live has_day_ended = @is_ride_over and @day.is_over()
+pub live has_nothing_to_lose = @journal.steps.is_empty() or @has_day_ended
+
 pub live standings = if @is_ride_over { @day.standings() } else { @day.standings_before_ride() }
 
 // A link can name the day to play. It's then taken out of the address, or a reload would start that
@@ -57,8 +62,7 @@ pub live standings = if @is_ride_over { @day.standings() } else { @day.standings
 task open_first_day {
   _ = change_to(@journal)
   seed = router.query("day")?.to_int() else return
-  has_nothing_to_lose = @journal.steps.is_empty() or @day.is_over()
-  if has_nothing_to_lose or await agrees_to_give_up("Start the day in this link?") {
+  if @has_nothing_to_lose or await agrees_to_give_up("Start the day in this link?") {
     _ = change_to(Journal { seed })
   }
 
@@ -127,8 +131,13 @@ pub fn next_ride() {
   if @is_ride_over and not @day.is_over() and record(:board_next) { act_out(:deal) }
 }
 
-pub fn new_day() {
-  if change_to(Journal { seed: Random.below(seed_count), players: @journal.players }) { act_out(:deal) }
+pub fn new_day() { _ = start_day(copy @journal.players, none) }
+
+// The day is a fresh one if it has no `number`. Returns false if the tab had to catch up instead.
+pub fn start_day(players: Players, number: Int?) -> Bool {
+  if not change_to(Journal { seed: number else Random.below(seed_count), players }) { return false }
+  act_out(:deal)
+  true
 }
 
 pub fn skip() {

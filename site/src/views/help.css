@@ -9,4 +9,5 @@ dd { margin: 0 }
 
 ul { columns: 16rem; margin: 4px 0 10px; padding: 0; list-style: none }
 li { margin: 0 }
+.more { margin-block: 6px 10px }
 footer { display: flex; justify-content: end; margin-top: 10px }

@@ -1,9 +1,9 @@
 // The rules, for the player.
 import widgets/dialog
 import widgets/shortcuts
+import ../game
 import ../keys
 import ../rules/bags { Bag }
-import ../rules/passengers { Passenger }
 
 pub view Help(on.close) {
   <dialog.Dialog class="help" aria-label="How to play" on.close={on.close()}>
@@ -44,10 +44,22 @@ pub view Help(on.close) {
     <h3>"Nor can the other passengers"</h3>
     <p>"They go by their noses and by how you act, so they can be bluffed."</p>
     <ul>
-      for rival in Passenger.all.filter(it => it != :you) {
+      for rival in game.day.players.rivals() {
         <li><b>{rival.label}</b>" {rival.habit}"</li>
       }
     </ul>
+    <h3>"Play with friends, passing one device"</h3>
+    <p>
+      "Press Players to put up to five people in the seats. At each stop you choose one at a time, "
+      "from the front. When the cover has your name, take the device, uncover your turn where nobody "
+      "else can see, and make one move. The moves take effect together after the last one."
+    </p>
+    <p class="more">
+      "Everyone can watch the covers, the deal, the drive and the search, which show only what an "
+      "onlooker would know. Each move is saved, and a reload comes back to the cover. A day number "
+      "gives the same deals however many play. A new day keeps the players, but a link starts a day "
+      "alone, and only a day alone can be your best."
+    </p>
     <details class="wide-only">
       <summary>"Keys"</summary>
       <shortcuts.Sheet commands={keys.commands}/>

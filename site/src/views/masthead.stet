@@ -4,9 +4,11 @@ import ../game
 import ../rules/day { ride_count }
 import ../sound
 import ./help { Help }
+import ./lineup { Lineup }
 
 pub view Masthead() {
   var shows_help = false
+  var shows_lineup = false
 
   <header class="masthead">
     <h1>"Whose Bag " <em>"Smells"</em></h1>
@@ -29,16 +31,17 @@ pub view Masthead() {
     >
       <Icon name={if sound.is_muted { icons.volume_x } else { icons.volume_2 }}/>
     </button>
+    <button aria-label="Players" on.click={@shows_lineup = true}>
+      <Icon name={icons.users}/><span class="wide-only">"Players"</span>
+    </button>
     <button aria-label="How to play" on.click={@shows_help = true}>
       <Icon name={icons.circle_help}/><span class="wide-only">"How to play"</span>
     </button>
   </header>
+  if @shows_lineup { <Lineup on.close={@shows_lineup = false}/> }
   if @shows_help { <Help on.close={@shows_help = false}/> }
 }
 
 fn start_over() {
-  // The day is over as soon as its last move is made, but the player doesn't know until that's
-  // shown.
-  has_ended = game.is_ride_over and game.day.is_over()
-  if has_ended or await game.agrees_to_give_up("Start a new day?") { game.new_day() }
+  if game.has_day_ended or await game.agrees_to_give_up("Start a new day?") { game.new_day() }
 }

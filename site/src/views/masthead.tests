@@ -1,6 +1,7 @@
 import json
 import test_tabs { css, open_blank_tab, role, wait }
-import ../app { make_move, open_day }
+import ../app { make_move, open_day, open_saved }
+import ../friends { day_of }
 import ../rules/journal { Journal }
 
 with test_tabs
@@ -12,6 +13,13 @@ test "the rules open and close, and no move is made behind them" {
   tab.press("s")
   tab.click("All aboard")
   expect not tab.is_visible(role(:dialog)) and tab.is_visible("You board with the durian ($15).")
+}
+
+test "the rules explain playing with friends, and list only the rivals who are aboard" {
+  tab = open_saved(day_of(3, []))
+  tab.click("How to play")
+  expect tab.is_visible("Play with friends, passing one device")
+  expect tab.texts(css("dialog li b")) == ["Siti", "Mr Tan"]
 }
 
 test "starting over asks first, and works in the middle of a leg" {
@@ -30,7 +38,7 @@ test "starting over asks first, and works in the middle of a leg" {
 }
 
 // The player stays put all day, and one more move will end it.
-fn before_the_last_move(seed: Int) -> Journal {
+pub fn before_the_last_move(seed: Int) -> Journal {
   var journal = Journal { seed }
   while not journal.replay().is_over() {
     journal.steps.push(if journal.replay().is_riding() { :play(:stay) } else { :board_next })
