@@ -42,3 +42,18 @@ button[aria-disabled="true"] { opacity: 0.5; cursor: default }
 @media (width < 700px) {
   .page { padding: 8px 8px 16px }
 }
+
+/* On a phone that's sideways, the moves go beside the bus, which gets the height that's left over. */
+@media (height < 500px) and (width >= 560px) {
+  .page { gap: 4px 16px; padding: 2px 8px 16px }
+
+  main {
+    display: grid;
+    grid-template-columns: minmax(0, max((100dvh - 178px) * 2.5, 380px)) minmax(200px, 1fr);
+    grid-template-rows: auto 1fr;
+    column-gap: 8px;
+    margin-bottom: 6px;
+  }
+
+  main > .panel { grid-area: 1 / 2 / span 2 }
+}

@@ -179,12 +179,12 @@ pub fn belongings(haul: Haul) -> Text {
 
 // Why a day wasn't started.
 pub table reason(refusal: Refusal) -> Text {
-  :bad_name(_, :blank) => "A name can’t be blank."
-  :bad_name(_, :too_long) => "A name can have at most {longest_name} characters."
-  :bad_name(_, :you) => "“You” can’t be a name, since it means whoever’s turn it is."
-  :bad_name(_, :taken) => "Another player has that name."
+  :bad_name(_, :blank)        => "A name can’t be blank."
+  :bad_name(_, :too_long)     => "A name can have at most {longest_name} characters."
+  :bad_name(_, :you)          => "“You” can’t be a name, since it means whoever’s turn it is."
+  :bad_name(_, :taken)        => "Another player has that name."
   :bad_name(_, :rival(rival)) => "That name is taken, since {rival.label} is still aboard."
-  :bad_number => "A day number has to be a whole number, such as 10."
+  :bad_number                 => "A day number has to be a whole number, such as 10."
 }
 
 pub fn listed(names: [Text]) -> Text {

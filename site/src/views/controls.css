@@ -30,9 +30,9 @@
 .move strong { display: flex; align-items: center; gap: 6px; font-size: 1rem }
 .move small { color: inherit; font-size: 0.76rem; font-weight: 400 }
 
-/* The cover's button is never where a move's button or Skip is, so a second tap lands on nothing. */
-.shared .news { justify-content: space-between }
-.shared:not(.cover) .news { grid-column: 1 / -1 }
+/* The cover's button is never where a move's button or Skip was, so a late tap on those misses it. */
+.shared .news { grid-column: 1 / -1; justify-content: space-between }
+.cover .news { flex-direction: row-reverse; justify-content: start; gap: 18px }
 h2 { font-size: 1.35rem; font-weight: 800; overflow-wrap: anywhere }
 
 .uncover {
@@ -57,6 +57,14 @@ h2 { font-size: 1.35rem; font-weight: 800; overflow-wrap: anywhere }
   .controls { grid-template-columns: 1fr 1fr; align-items: stretch; padding: 10px }
   .news { grid-column: 1 / -1; order: 1; min-height: 4.5em; align-items: start; justify-content: space-between }
   .move { min-height: 68px }
-  .shared { min-height: 170px }
-  .cover .news { flex-direction: column; align-items: stretch; gap: 6px }
+  .shared { min-height: 184px }
+  .cover .news { flex-direction: column; align-items: stretch; justify-content: space-between; gap: 8px }
+}
+
+@media (height < 500px) and (width >= 560px) {
+  .controls { grid-template-columns: 1fr; align-items: stretch; gap: 6px; margin-top: 0; padding: 8px }
+  .controls:not(.shared) { grid-template-rows: auto auto 1fr }
+  .news, .shared .news { order: 1; flex-direction: column; align-items: stretch; justify-content: start; gap: 8px }
+  .cover .news { justify-content: space-between }
+  .move { min-height: 52px }
 }

@@ -1,5 +1,8 @@
-import test_tabs { BoundingBox, css }
-import ../app { open_day }
+import test_tabs { BoundingBox, BrowserTab, css }
+import ../app { open_day, open_saved }
+import ../friends { day_of, heist }
+import ../rules/journal { Journal }
+import ../rules/players { Players }
 
 with test_tabs
 
@@ -35,4 +38,54 @@ test "every control holds what's in it, in a window of any shape" {
   }
 
   expect spills == []
+}
+
+const widest_names = Players {
+  names: ["WWWWWWWWWW", "Bartholome", "榴莲榴莲榴莲榴莲榴莲", "MMMMMMMMMM", "Emma"],
+}
+
+fn is_in_view(tab: BrowserTab, width: Int, height: Int) -> Bool {
+  window = BoundingBox { x: 0.0, y: 0.0, width: F64(width), height: F64(height) }
+  tab.bounding_boxes(css(".stage, .plate, main button, .news p")).all(it => is_inside(it, window))
+    and not tab.overflows_horizontally(css("html, .plate, .plate h2, .controls"))
+}
+
+test "on a phone held either way, the bus and every move or cover button are in view together" {
+  set_time_limit(120s)
+  (width, height) = each((844, 390), (390, 844))
+  alone = open_day(10)
+  alone.resize(width, height)
+  expect is_in_view(alone, width, height)
+  alone.close()
+
+  // There's most to say just after a search, with a tunnel ahead.
+  searched = day_of(5, heist[..3].flat_map(moves => moves))
+  tab = open_saved(Journal { ..searched, players: widest_names })
+  tab.resize(width, height)
+  for _ in 0..5 {
+    expect is_in_view(tab, width, height)
+    tab.click(css(".uncover"))
+    expect is_in_view(tab, width, height)
+    tab.click("Stay put")
+  }
+
+  expect is_in_view(tab, width, height) and tab.is_visible("Skip")
+}
+
+test "the cover's button is never where a move or Skip was" {
+  set_time_limit(120s)
+  (width, height) = each((844, 390), (667, 375), (390, 844), (320, 600), (720, 900), (1280, 800))
+  tab = open_saved(day_of(2, [:stay]))
+  tab.resize(width, height)
+  button = tab.bounding_box("I'm Ben")
+  tab.click("I'm Ben")
+  expect not tab.bounding_boxes(css(".stage, main button")).any(it => it.overlaps(button))
+  tab.press("s")
+  expect not tab.bounding_box("Skip").overlaps(button)
+}
+
+test "the longest names fit over the chart" {
+  tab = open_saved(Journal { seed: 10, players: widest_names })
+  chart = tab.bounding_box(css(".trail"))
+  expect tab.bounding_boxes(css(".trail .slanted")).count(it => is_inside(it, chart)) == 5
 }

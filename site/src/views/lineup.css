@@ -4,3 +4,7 @@ form { display: grid; grid-template-columns: repeat(auto-fill, minmax(9.5rem, 1f
 input, select { width: 100% }
 .reason { margin-top: 4px; color: var(--alarm); font-size: 0.85rem; line-height: 1.25 }
 footer { grid-column: 1 / -1; display: flex; justify-content: end; gap: 8px }
+
+@media (height < 500px) and (width >= 560px) {
+  .lineup { width: 46rem; padding-block: 14px }
+}

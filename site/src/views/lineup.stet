@@ -42,6 +42,13 @@ pub view Lineup(on.close) {
           for choice in 1..=seat_count { <option value="{choice}">"{choice}"</option> }
         </select>
       </label>
+      <Field
+        id="day-number"
+        label="Day number"
+        text={edit @day_number}
+        refusal={if @refusal is some(:bad_number) { @refusal } else { none }}
+        placeholder="Blank for a fresh day"
+      />
       if @count > 1 {
         for player in 0..@count {
           <Field
@@ -54,13 +61,6 @@ pub view Lineup(on.close) {
           />
         }
       }
-      <Field
-        id="day-number"
-        label="Day number"
-        text={edit @day_number}
-        refusal={if @refusal is some(:bad_number) { @refusal } else { none }}
-        placeholder="Blank for a fresh day"
-      />
       <footer>
         <button type="button" on.click={on.close()}>"Cancel"</button>
         <button class="primary">"Start"</button>

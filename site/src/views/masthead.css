@@ -4,9 +4,22 @@ em { color: light-dark(#5f8408, #c6f03c) }
 .tagline { flex: 1; padding-inline: 10px; color: var(--muted-foreground); line-height: 1.25 }
 .ride-number { padding-inline-end: 6px; font-weight: 700; white-space: nowrap }
 
+@media (width < 940px) {
+  .masthead { flex-wrap: wrap; row-gap: 0 }
+  h1 { flex: 1 }
+  .tagline { order: 1; flex: 1 1 70%; padding: 0 }
+}
+
 @media (width < 700px) {
-  .masthead { flex-wrap: wrap; gap: 0 2px }
-  h1 { flex: 1; font-size: 1.15rem }
-  .tagline { order: 1; flex: 1 1 70%; padding: 0; font-size: 0.8rem }
+  .masthead { gap: 0 2px }
+  h1 { font-size: min(1.15rem, 4.7vw) }
+  .tagline { font-size: 0.8rem }
   .ride-number { order: 2; padding: 0; font-size: 0.8rem }
+}
+
+@media (height < 500px) and (width >= 560px) {
+  .masthead { flex-wrap: nowrap }
+  h1 { font-size: 1.15rem }
+  .tagline { display: none }
+  .ride-number { order: 0; padding-inline-end: 6px }
 }

@@ -28,3 +28,9 @@ footer { display: flex; flex-wrap: wrap; justify-content: center; gap: 8px; marg
 @media (width < 700px) {
   .onward { width: 100% }
 }
+
+@media (height < 500px) and (width >= 560px) {
+  .outcome { align-content: space-between; margin-top: 0; padding: 10px; font-size: 0.85rem }
+  h2 { font-size: 1.1rem }
+  .onward { width: 100% }
+}

@@ -11,3 +11,8 @@ canvas { display: block; width: 100%; aspect-ratio: 1100 / 540 }
 @media (width < 700px) {
   .picture { width: 137.5%; margin-left: -18.75% }
 }
+
+/* Sideways, it shows the whole bus and little else. */
+@media (height < 500px) and (width >= 560px) {
+  .picture { width: auto; margin: -4% 0 -5% }
+}

@@ -1,6 +1,7 @@
 .trail { display: block; width: 100%; max-width: 340px; margin: 4px auto 0; direction: ltr }
 text { fill: var(--foreground); font-size: 11px; font-weight: 700 }
 .name { text-anchor: middle }
+.slanted { text-anchor: end; transform-box: fill-box; transform-origin: right; rotate: 30deg }
 .note { fill: var(--muted-foreground); font-weight: 400 }
 .check { fill: var(--alarm); font-weight: 700 }
 

@@ -1,5 +1,6 @@
 // The evidence so far, with a row for each leg and a thread for each bag. Once the ride is over, it
 // also shows the swaps that the tunnels hid, and the way that the durian really went.
+import unicode
 import ../game
 import ../rules/route { ends_in_check, stop_names }
 import ../rules/seats { Seat, seats }
@@ -24,18 +25,23 @@ fn thread(leg: Int, from: Seat, to: Seat) -> Text {
 }
 
 pub view Trail() {
+  // A column has room for a short name. If a player's is longer, they all slant up to the left.
+  live widest = game.day.players.names.map(name => unicode.display_width(name)).max() else 0
+  live is_slanted = @widest > 3
+  live headroom = if @is_slanted { 6 * @widest } else { 0 }
+
   <section class="panel">
     <h2>
       if game.is_ride_over { "Where it really went" } else { "The smell so far" }
     </h2>
     <svg
       class="trail"
-      viewBox="0 0 270 {row_y(stop_names.size) + 9}"
+      viewBox="0 {-@headroom} 270 {row_y(stop_names.size) + 9 + @headroom}"
       role="img"
       aria-label="The smell at each seat and the swaps, stop by stop"
     >
       for seat in seats {
-        <text class="name" x={column_x(seat)} y="12">
+        <text class="name" class.slanted={@is_slanted} x={column_x(seat)} y="12">
           {game.day.players.nickname(game.day.passenger_in(seat))}
         </text>
       }
