@@ -61,6 +61,12 @@ pub proof fn music_cannot_foretell(
       identical(before_the_reveal(in_a, act), before_the_reveal(in_b, act))
     }
   }
+
+  prove seen_in_a.partners == seen_in_b.partners
+  prove identical(
+    before_the_reveal([whistle, groan], :searching),
+    before_the_reveal([whistle, relief], :searching),
+  )
 }
 
 spec fn before_the_reveal(all: [Tune], act: Act) -> [Tune] {

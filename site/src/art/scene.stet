@@ -48,20 +48,27 @@ pub fn waiting(day: Day, seen: Sighting) -> Scene {
   claim every seat in seats {
     result.figures[seat].smell == F64(seen.smell[seat])
       and result.cards[seat].bag == seen.known[seat]
-      and result.cards[seat].face_up == if seen.viewer == some(seat) { 1.0 } else { 0.0 }
+  }
+
+  // Only the viewer's own card is face up.
+  claim every seat in seats {
+    result.cards[seat].face_up == if seen.viewer == some(seat) { 1.0 } else { 0.0 }
   }
 
   suspect = conductor.likeliest(seen.suspicion)
+  figures = seats.map(seat => Figure {
+    passenger: day.passenger_in(seat),
+    smell: F64(seen.smell[seat]),
+    mood: if seen.smell[seat] >= 40 { :queasy } else { :calm },
+    gaze: F64(suspect - seat).clamp(-1.0, 1.0),
+  })
+
+  prove every seat in 0..seats.size { identical(figures[seat].smell, F64(seen.smell[seat])) }
   Scene {
     ride_number: day.ride_number,
     sign: stop_names[seen.number],
     traveled: leg_length * F64(seen.number + 7 * day.ride_number),
-    figures: seats.map(seat => Figure {
-      passenger: day.passenger_in(seat),
-      smell: F64(seen.smell[seat]),
-      mood: if seen.smell[seat] >= 40 { :queasy } else { :calm },
-      gaze: F64(suspect - seat).clamp(-1.0, 1.0),
-    }),
+    figures,
     cards: seats.map(seat => Card {
       x: seat_x(seat),
       bag: seen.known[seat],

@@ -216,6 +216,28 @@ pub proof fn watcher_cannot_tell(a: Day, b: Day, watcher: Passenger?) {
   hidden.viewer_cannot_tell(a.ride, b.ride, a.viewpoint(watcher))
 }
 
+// So what the group is shown tells a player nothing that their own turn doesn't.
+pub proof fn group_is_shown_no_more(a: Day, b: Day, player: Passenger) {
+  require look_alike_to(a, b, player)
+  claim look_alike_to(a, b, none)
+
+  hidden.onlooker_knows_no_more(a.ride, b.ride, a.seat_of(player))
+}
+
+spec fn after_playing(day: Day, move: Move) -> Day {
+  var next = copy day
+  next.play(move)
+  next
+}
+
+// While another player has still to choose, nobody can tell which move was made.
+pub proof fn choice_stays_hidden(day: Day, one: Move, other: Move, watcher: Passenger?) {
+  require any seat in day.turn() + 1..seat_count { day.is_player_in(seat) }
+  claim if after_playing(day, one) returns a {
+    if after_playing(day, other) returns b { look_alike_to(a, b, watcher) and a.turn() == b.turn() }
+  }
+}
+
 // A rival makes the same move on any two days that look alike from their seat, given the same dice.
 // The seeds may differ, or a rival could find the durian by dealing the bags again. So may the
 // players, and the moves that they've chosen.
