@@ -62,7 +62,6 @@ pub proof fn music_cannot_foretell(
     }
   }
 
-  prove seen_in_a.partners == seen_in_b.partners
   prove identical(
     before_the_reveal([whistle, groan], :searching),
     before_the_reveal([whistle, relief], :searching),

@@ -220,8 +220,6 @@ pub proof fn watcher_cannot_tell(a: Day, b: Day, watcher: Passenger?) {
 pub proof fn group_is_shown_no_more(a: Day, b: Day, player: Passenger) {
   require look_alike_to(a, b, player)
   claim look_alike_to(a, b, none)
-
-  hidden.onlooker_knows_no_more(a.ride, b.ride, a.seat_of(player))
 }
 
 spec fn after_playing(day: Day, move: Move) -> Day {
