@@ -56,19 +56,11 @@ pub fn waiting(day: Day, seen: Sighting) -> Scene {
   }
 
   suspect = conductor.likeliest(seen.suspicion)
-  figures = seats.map(seat => Figure {
-    passenger: day.passenger_in(seat),
-    smell: F64(seen.smell[seat]),
-    mood: if seen.smell[seat] >= 40 { :queasy } else { :calm },
-    gaze: F64(suspect - seat).clamp(-1.0, 1.0),
-  })
-
-  prove every seat in 0..seats.size { identical(figures[seat].smell, F64(seen.smell[seat])) }
   Scene {
     ride_number: day.ride_number,
     sign: stop_names[seen.number],
     traveled: leg_length * F64(seen.number + 7 * day.ride_number),
-    figures,
+    figures: seats.map(seat => seated(day.passenger_in(seat), seen.smell[seat], suspect - seat)),
     cards: seats.map(seat => Card {
       x: seat_x(seat),
       bag: seen.known[seat],
@@ -78,7 +70,19 @@ pub fn waiting(day: Day, seen: Sighting) -> Scene {
   }
 }
 
-// Shows the player sizing up a rival's bag.
+// Everyone eyes the suspect, who is `to_suspect` seats further back.
+fn seated(passenger: Passenger, smell: Int, to_suspect: Int) -> Figure {
+  claim result.smell == F64(smell)
+
+  Figure {
+    passenger,
+    smell: F64(smell),
+    mood: if smell >= 40 { :queasy } else { :calm },
+    gaze: F64(to_suspect).clamp(-1.0, 1.0),
+  }
+}
+
+// Shows the viewer sizing up another passenger's bag.
 pub fn Scene.aim(edit self, from: Seat, to: Seat) {
   side = F64(to - from).sign()
   @figures[from].mood = :sly
