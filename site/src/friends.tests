@@ -7,8 +7,10 @@ import ./art/music
 import ./game { saved_day, smells }
 import ./rules/journal { Journal, Step }
 import ./rules/players { party }
+import ./rules/seats { seats }
 import ./rules/swaps { Move, Moves }
 import ./views/stage { cards_face_up, click_at }
+import ./words
 
 with test_tabs
 
@@ -284,4 +286,47 @@ test "starting over keeps the players and covers the screen, and a link starts a
   tab.click("New day")
   expect saved_day(tab) == Journal { seed: 10 }
   expect tab.is_visible("You board with the durian ($15).")
+}
+
+// The page runs as JavaScript and this test as native code, and the two have differed before.
+test "the page plays out a saved day with friends just as the rules do here" {
+  set_time_limit(120s)
+  moves: [Move; 7] = [:window, :swap(1), :stay, :swap(3), :swap(0), :window, :swap(4)]
+  tab = open_saved(day_of(2, []))
+  for seed in 0..8 {
+    var save = Journal { seed, players: party(2 + seed % 4) }
+    for step in 0..20 + 7 * seed {
+      save.steps.push(if save.replay().is_riding() { :play(moves[step % 7]) } else { :board_next })
+    }
+
+    tab.store(:local, "journal", json.encode(save))
+    wait(100ms)
+    day = save.replay()
+    expect suspicions(tab) == day.ride.latest().suspicion.map(level => "{level}")
+    expect tab.texts(css(".deed")) == seats.map(seat => words.deed(day.latest_sighting(none), seat))
+    expect tab.texts(css(".ranking :is(.who, b)"))
+      == day.standings().flat_map(it => [day.players.label(it.passenger), "${it.haul.total()}"])
+    if not day.is_riding() { continue }
+
+    tab.click("I'm {day.name_in(day.turn())}")
+    own = day.latest_sighting(day.passenger_in(day.turn()))
+    expect tab.texts(css(".recap")) == [words.recap(day, own)]
+    expect tab.texts(css(".deed")) == seats.map(seat => words.deed(own, seat))
+  }
+}
+
+test "the group sees a searched bag only once it's turned over, and no other" {
+  set_time_limit(120s)
+  tab = open_saved(day_of(5, heist.flat_map(moves => moves)[..14]))
+  take_turn(tab, "Cy", "Stay put")
+  wait(4s)
+  expect tab.texts(css(".news p")) == ["The bus is at Ferry Pier.", "Bag check!"]
+  expect tab.texts(css(".plate :is(.holding, .sr-only)")) == []
+  wait(3s)
+  expect cover(tab) == ["Pass to Di"] and bags_shown(tab) == (["Has the buns ($3)"], no_bags.1)
+}
+
+test "nothing that restless friends do breaks the page" {
+  set_time_limit(120s)
+  open_saved(day_of(3, [])).run_random_steps(60)
 }
