@@ -92,37 +92,52 @@ These are proved for every ride, by the claims in site/src/rules unless another 
   otherwise gets $15 for good. Everyone else adds the price of their own bag. Boarding the next ride
   changes nobody's haul, and nobody is ever in debt. The standings list everyone once, with their own
   haul, the richest first, and ties share a place. The other four prices are only tested.
+- **Players are asked from the front, once a stop, and nobody is skipped.** A move changes nothing on
+  the bus until the last player has chosen. Then each is played for the seat that chose it, and none
+  is left over for the next leg.
 
 ### What stays hidden
 
-Two rides *look alike* to a passenger if they have the same route, smell and moves in the light, and
-the passenger held the same bags and saw the same ones searched. In a tunnel, all that has to agree
-is their own move and swap, who opened a window, who reached for their bag, and whether the one that
-they reached for was held tight. For any two such rides with the same seating, it's proved that:
+Two rides *look alike* to an onlooker if they have the same route, smell, open windows and moves in
+the light, and the same bags were searched. To look alike to a passenger, they also have to agree in
+the bags that the passenger held, and in a tunnel in their own move and swap, who reached for their
+bag, and whether the one that they reached for was held tight. For any two such rides with the same
+seating, it's proved that:
 
-- The passenger's sightings are the same (rules/hidden.stet).
-- A rival makes the same move, given the same dice, whatever the seed is and whatever the player is
-  about to do (rules/day.stet).
-- The player's recap, tip and report of a search are the same (words.stet).
+- The onlooker's or the passenger's sightings are the same (rules/hidden.stet).
+- A rival makes the same move, given the same dice, whatever the seed is, whoever else is a person
+  and whatever the players have chosen. The dice don't depend on who is playing (rules/day.stet).
+- The recap, the tip and the report of a search are the same, given the same names (words.stet).
 - Each frame has the same figures, cards and speech, and the same tunes are chosen, until the ending
   is shown (art/film.stet and art/music.stet).
+
+Two rides that look alike to any one player look alike to an onlooker too, so the group's view adds
+nothing to their own. And while someone has still to choose, the day looks alike to everyone whichever
+move was just made, and the same player is due (rules/day.stet).
 
 It's also proved that no frame or tune depends on what a search finds, until the bag is turned over.
 When that happens is only tested. The proofs about frames and tunes leave out any that panic.
 
-The proofs stop there. The views can read the whole day, so it's only tested that they give nothing
-away, on one pair of look-alike days, and on one pair that differs in what a search finds. It's also
-only tested that they hold back a leg's outcome until it has been acted out. Nothing is hidden from
-a player who runs the rules on the seed, which is in the save and the link.
+The proofs stop there. That the page takes the onlooker's view for the group, and a player's only in
+their uncovered turn, is only tested. The views can read the whole ride, though not the moves that
+are waiting to be played. So it's only tested that they give nothing away, on a few days that look
+alike, alone and with friends, and on one pair that differs in what a search finds. It's also only
+tested that they hold back a leg's outcome until it has been acted out.
+
+Nothing is hidden from a player who reads the save, which has the seed and every move, or who knows
+the day's number and plays it elsewhere. Nor can the page tell who pressed "I'm Ana", or move a mouse
+pointer from where the last player left it.
 
 ### What's only tested
 
 - That every deal and route comes up, and the rivals' habits.
 - That a seed and the same moves keep giving the same day, which saves and links rely on.
-- Saving, links and two tabs, the keys, and what the page says and draws. Page tests read back the
-  gauges, the hauls, the chart and a few of the canvas's pixels.
+- That the deals, tunnels and gusts are the same for any number of players.
+- Which names and day numbers are refused, and that a day with friends is never a best day.
+- Saving, links and two tabs, the keys, double clicks, the phone layouts, and what the page says and
+  draws. Page tests read back the gauges, the hauls, the chart and a few of the canvas's pixels.
 - That the page's JavaScript does what the source says. Stet 56 miscompiles one kind of comparison
-  (see `evidence` in rules/rivals.stet), so a page test replays twelve days beside the native rules.
+  (see `evidence` in rules/rivals.stet), so page tests replay twenty days beside the native rules.
   `stet test --js` runs the other tests as JavaScript, and isn't part of the gate.
 
 Tests check which tune goes with what. Nothing checks how the browser plays them.
@@ -133,7 +148,7 @@ Tests check which tune goes with what. Nothing checks how the browser plays them
 |-|-|
 | rules/ | The game, with no vars or views. A rival is handed its own sightings, and never the ride. |
 | rules/hidden.stet, rules/proofs/ | Proofs, which never run. |
-| game.stet | The state, which is a seed and a list of moves, and what the player has been shown of it. |
+| game.stet | The state, which is a seed, the players and a list of moves, and who is being shown how much of it. |
 | art/ | scene.stet and film.stet work out each frame as plain values, and music.stet its tunes. The others paint it. |
 | views/, words.stet | The markup round the canvas, and its sentences. |
 

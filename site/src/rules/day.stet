@@ -104,7 +104,12 @@ pub fn Day.is_player_in(self, seat: Seat) -> Bool { @players.has(@passenger_in(s
 pub fn Day.name_in(self, seat: Seat) -> Text { @players.label(@passenger_in(seat)) }
 
 // Here and below, `watcher` is none for an onlooker.
-pub fn Day.viewpoint(self, watcher: Passenger?) -> Viewer { @seat_of(try watcher) }
+pub fn Day.viewpoint(self, watcher: Passenger?) -> Viewer {
+  claim (result is none) == (watcher is none)
+  claim if result is some(seat) { watcher == some(@passenger_in(seat)) }
+
+  @seat_of(try watcher)
+}
 
 pub fn Day.seen_by(self, watcher: Passenger?) -> List<Sighting> {
   sightings.seen_from(@ride, @viewpoint(watcher))
