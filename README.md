@@ -99,7 +99,7 @@ These are proved for every ride, by the claims in site/src/rules unless another 
 ### What stays hidden
 
 Two rides *look alike* to an onlooker if they have the same route, smell, open windows and moves in
-the light, and the same bags were searched. To look alike to a passenger, they also have to agree in
+the light, and each search found the same bag. To look alike to a passenger, they also have to agree in
 the bags that the passenger held, and in a tunnel in their own move and swap, who reached for their
 bag, and whether the one that they reached for was held tight. For any two such rides with the same
 seating, it's proved that:
@@ -119,10 +119,10 @@ It's also proved that no frame or tune depends on what a search finds, until the
 When that happens is only tested. The proofs about frames and tunes leave out any that panic.
 
 The proofs stop there. That the page takes the onlooker's view for the group, and a player's only in
-their uncovered turn, is only tested. The views can read the whole ride, though not the moves that
-are waiting to be played. So it's only tested that they give nothing away, on a few days that look
-alike, alone and with friends, and on one pair that differs in what a search finds. It's also only
-tested that they hold back a leg's outcome until it has been acted out.
+their uncovered turn, is only tested. The views can read the whole day, so it's only tested that they
+give nothing away, on a few days that look alike, alone and with friends, and on one pair that differs
+in what a search finds. It's also only tested that they hold back a leg's outcome until it has been
+acted out.
 
 Nothing is hidden from a player who reads the save, which has the seed and every move, or who knows
 the day's number and plays it elsewhere. Nor can the page tell who pressed "I'm Ana", or move a mouse
