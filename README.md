@@ -14,8 +14,9 @@ It's written in Stet, whose pages are experimental. It has only been tried in Ch
 
 The spec and the ticket don't settle this.
 
-- **Should "Players" ask before it replaces a day in which nobody has moved?** It doesn't, just as a
-  link doesn't, since there's nothing to lose. Otherwise every first visit would be asked.
+- **Should a drive that's watched again in a friend's uncovered turn sound as it would to a lone
+  player?** It doesn't, and sounds as it did to the group. The whole room can hear it, and a lone
+  player's rustle would tell them of a swap in a tunnel.
 
 ## How to play
 
@@ -39,13 +40,28 @@ link such as `/?day=10` starts that day's deals, and asks first if that would gi
 an unfinished day. A linked day that's played alone counts as a best day. Saves and links name no
 version of the rules, so old ones have to keep their days.
 
-On a phone, upright or sideways, the bus and every move or cover button are in view together.
+On a phone, upright or sideways, the bus, "Watch again" and every move or cover button are in view
+together.
+
+### Watching again
+
+- **"Watch again"** (R) plays the latest drive again, and its search if it had one. The plates, chart
+  and hauls go back with it, and it has sound unless the game is muted. It's there at every stop after
+  boarding, under a cover too, and at a ride's ending, but not during a deal, a drive or a search.
+- **It shows what was shown the first time.** In a friend's uncovered turn, though, it shows what a lone
+  player in that seat would have seen. Its sound is still the group's.
+- **No move can be made while it plays.** Skip or Escape ends it early. The page then comes back to the
+  same stop, cover or uncovered turn, or shows the ending as it did the first time, with any fanfare.
+- **It never changes the day,** the hauls, the best day or the save, however often it's watched. A
+  finished day stays finished, so starting another meanwhile doesn't ask first.
+- **It plays only in the tab where it was pressed,** and a reload or another tab's move ends it.
 
 ### With friends
 
 - **"Players"** asks for one to five players, their names if there are several, and a day number if
-  you want one. It asks before giving up the moves of an unfinished day. The first player takes the
-  place of "You", and the others those of Auntie Mei, Uncle Raj, Siti and Mr Tan, in that order.
+  you want one. It asks before giving up the moves of an unfinished day, and not if nobody has moved.
+  The first player takes the place of "You", and the others those of Auntie Mei, Uncle Raj, Siti and
+  Mr Tan, in that order.
 - **A name** has 1 to 10 characters once it's trimmed, where an accented letter or an emoji is one.
   Ignoring case, it can't be "You", another player's name, or the full or short name of a rival who's
   still aboard. A bad name or number is refused with its reason, and nothing changes.
@@ -55,7 +71,8 @@ On a phone, upright or sideways, the bus and every move or cover button are in v
   uncovers a turn, or moves in one that has just been uncovered.
 - **Covers, the deal, the drive and the search** show and play only what an onlooker with no bag
   would know. That's the smell, the suspicion, open windows, moves in the light, and a searched bag
-  until a tunnel. So until a ride ends, nobody learns more than a lone player in their seat could.
+  until a tunnel. Only a player's uncovered turn shows more, and nothing ever plays more. So until a
+  ride ends, nobody learns more than a lone player in their seat could.
 - **Endings and results** are for everyone, and name the players. Any player's getaway gets the
   confetti and the fanfare.
 - **A day number** gives the same deals, tunnels and gusts for any number of players, and a rival
