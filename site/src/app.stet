@@ -2,6 +2,7 @@ import widgets/dialog
 import widgets/tooltips
 import ./game
 import ./keys
+import ./sound { BrowserSpeaker, Speaker }
 import ./views/controls { Controls }
 import ./views/masthead { Masthead }
 import ./views/outcome { Outcome }
@@ -9,6 +10,8 @@ import ./views/plates { Plates }
 import ./views/stage { Stage }
 import ./views/standings { Standings }
 import ./views/trail { Trail }
+
+with Speaker = BrowserSpeaker {}
 
 view Page() {
   <div class="page" on.keydown={keys.press(event)}>

@@ -22,15 +22,29 @@ task accompany {
   if game.act == :driving { @has_driven = true }
   if game.act == :waiting and not @has_driven { return }
   var elapsed = 0s
-  for tune in music.tunes(game.day, game.day.latest_sighting(game.watcher), game.act) {
+  for tune in music.soundtrack(game.day, game.act) {
     if tune.start > elapsed { await sleep(tune.start - elapsed) }
     elapsed = tune.start
-    play(tune)
+    if not @is_muted { _ = await Speaker.play(tune) }
   }
 }
 
-fn play(tune: Tune) {
-  if @is_muted or not window.supports("AudioContext") { return }
+// A test listens by putting its own speaker here.
+pub port Speaker {
+  play(tune: Tune) within 1s
+}
+
+pub data BrowserSpeaker {}
+
+pub BrowserSpeaker is Speaker {
+  fn play(self, tune: Tune) -> Speaker.play {
+    sound_out(tune)
+    :ok
+  }
+}
+
+fn sound_out(tune: Tune) {
+  if not window.supports("AudioContext") { return }
   if @audio is none { @audio = AudioContext() }
   context = @audio else return
   voice: OscillatorType = if tune.voice == :pure { :sine } else { :triangle }

@@ -24,6 +24,13 @@ const fanfare = Tune {
   voice: :reedy,
 }
 
+// What the page plays. The whole room hears it, so among friends it's an onlooker's, even while one
+// of them has the screen to themselves.
+pub fn soundtrack(day: Day, act: Act) -> List<Tune> {
+  listener: Passenger? = if day.players.is_alone() { :you } else { none }
+  tunes(day, day.latest_sighting(listener), act)
+}
+
 // `seen` is the viewer's latest sighting. The tunes are in the order that they start.
 pub fn tunes(day: Day, seen: Sighting, act: Act) -> List<Tune> {
   match act {
@@ -45,6 +52,17 @@ pub proof fn music_cannot_tell(a: Day, b: Day, watcher: Passenger?, act: Act) {
   }
 
   watcher_cannot_tell(a, b, watcher)
+}
+
+// Until the ride's ending is shown, friends overhear nothing that an onlooker wouldn't know.
+pub proof fn nothing_is_overheard(a: Day, b: Day, act: Act) {
+  require not a.players.is_alone() and not b.players.is_alone()
+  require look_alike_to(a, b, none) and (act != :waiting or a.is_riding())
+  claim if soundtrack(a, act) returns in_a {
+    if soundtrack(b, act) returns in_b { identical(in_a, in_b) }
+  }
+
+  music_cannot_tell(a, b, none, act)
 }
 
 // Nothing that starts before a searched bag is turned over depends on what's in it.

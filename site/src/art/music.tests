@@ -3,6 +3,11 @@ import ../rules/swaps { Moves }
 
 fn tunes_of(day: Day, act: Act) -> List<Tune> { tunes(day, day.latest_sighting(:you), act) }
 
+pub fn title(tune: Tune) -> Text {
+  titles: List<Text> = ["shuffle", "bell", "rustle", "whistle", "groan", "relief", "fanfare"]
+  titles[[shuffle, bell, rustle, whistle, groan, relief, fanfare].find(tune) else panic("untitled")]
+}
+
 const airing: Moves = [:stay, :stay, :window, :stay, :stay]
 
 test "a swap rustles, unless a tunnel hides it" {
@@ -17,6 +22,13 @@ test "a swap rustles, unless a tunnel hides it" {
   (lit, dark) = (staged([], [mine]), staged([1], [mine]))
   expect tunes(lit, lit.latest_sighting(none), :driving) == [bell, rustle]
   expect tunes(dark, dark.latest_sighting(none), :driving) == [bell]
+}
+
+test "a lone player hears their own swap in a tunnel, and friends don't" {
+  mine: Moves = [:stay, :window, :swap(1), :stay, :stay]
+  expect soundtrack(staged([1], [mine]), :driving) == [bell, rustle]
+  expect soundtrack(staged([1], [mine], player_count: 2), :driving) == [bell]
+  expect soundtrack(staged([], [mine], player_count: 2), :driving) == [bell, rustle]
 }
 
 test "a search ends in a groan only if it finds the durian" {
