@@ -48,6 +48,8 @@ live is_at_stop = @act == :waiting and @day.is_riding()
 pub live can_move = @is_at_stop and @watcher is not none
 pub live is_covered = @is_at_stop and @watcher is none
 
+pub live can_watch_again = @act == :waiting and @day.ride.legs.size > 1
+
 pub live is_acting_out = @act is :driving | :searching
 pub live is_ride_over = @act == :waiting and not @day.is_riding()
 
@@ -125,6 +127,10 @@ pub fn uncover() {
 pub fn play(move: Move) {
   legs_before = @day.ride.legs.size
   if @can_move and record(:play(move)) and @day.ride.legs.size > legs_before { act_out(:leg) }
+}
+
+pub fn watch_again() {
+  if @can_watch_again and not had_to_catch_up() { act_out(:leg) }
 }
 
 pub fn next_ride() {

@@ -4,7 +4,7 @@ import ./game
 import ./rules/seats { seats }
 import ./rules/swaps { Move }
 
-pub type Order = play(Move) | skip
+pub type Order = play(Move) | skip | watch_again
 
 // The number keys go by seat, from the front.
 live swaps = seats.filter(seat => seat != game.now.viewer).map(seat => Command {
@@ -17,6 +17,7 @@ pub live commands: List<Command<Order>> = @swaps + [
   Command { id: Order.play(:window), label: "Open window", keys: "w" },
   Command { id: Order.play(:stay), label: "Stay put", keys: "s" },
   Command { id: Order.skip, label: "Skip to the next stop", keys: "escape" },
+  Command { id: Order.watch_again, label: "Watch again", keys: "r" },
 ]
 
 var listener = shortcuts.Listener()
@@ -33,5 +34,6 @@ pub fn press(event: KeyEvent) {
   match order {
     :play(move) => game.play(move)
     :skip => if game.is_acting_out { game.skip() }
+    :watch_again => game.watch_again()
   }
 }

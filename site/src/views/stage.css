@@ -1,6 +1,24 @@
-.stage { overflow: hidden; border-radius: 16px 16px 0 0; background: #4a4550 }
+.stage { position: relative; overflow: hidden; border-radius: 16px 16px 0 0; background: #4a4550 }
 canvas { display: block; width: 100%; aspect-ratio: 1100 / 540 }
 .aiming { cursor: pointer }
+
+/* It's on the roof, so it takes no room from the moves, and a late tap on Skip misses it. */
+.again {
+  position: absolute;
+  top: 8px;
+  right: 8px;
+  min-height: 32px;
+  background: var(--panel);
+  box-shadow: 0 1px 4px #0005;
+  font-weight: 700;
+}
+
+.again:hover { background: var(--gold-wash) }
+
+@container (width < 860px) {
+  .again { top: 4px; right: 4px; padding-inline: 8px; font-size: 0.75rem }
+  .again :global(svg) { display: none }
+}
 
 /* A short window does without most of the sky and the road. */
 @media (height < 740px) {

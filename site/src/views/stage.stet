@@ -1,5 +1,6 @@
 // The canvas, and the loop that paints it.
 import browser
+import icons { Icon }
 import ../art/layout
 import ../art/pen { Pen }
 import ../art/picture
@@ -38,6 +39,11 @@ pub view Stage() {
         on.mount={await animate(element)}
       ></canvas>
     </div>
+    if game.can_watch_again {
+      <button class="small again" on.click={game.watch_again()}>
+        <Icon name={icons.rewind}/>"Watch again"
+      </button>
+    }
   </div>
 }
 
