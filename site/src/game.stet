@@ -19,6 +19,7 @@ var journal = @saved.found else Journal { seed: Random.below(seed_count) }
 
 pub var act = Act.waiting
 var act_began = Clock.monotonic()
+var latest_episode: Episode? = none
 
 // This is never saved, and any change to the day covers the screen again.
 var is_uncovered = false
@@ -53,8 +54,8 @@ pub live can_watch_again = @act == :waiting and @day.ride.legs.size > 1
 pub live is_acting_out = @act is :driving | :searching
 pub live is_ride_over = @act == :waiting and not @day.is_riding()
 
-// The day is over as soon as its last move is made, but nobody knows until that's shown.
-pub live has_day_ended = @is_ride_over and @day.is_over()
+// The day is over as soon as its last move is made, but nobody knows until that's first shown.
+pub live has_day_ended = @day.is_over() and (@is_ride_over or @latest_episode == :leg_again)
 pub live has_nothing_to_lose = @journal.steps.is_empty() or @has_day_ended
 
 pub live standings = if @is_ride_over { @day.standings() } else { @day.standings_before_ride() }
@@ -130,7 +131,7 @@ pub fn play(move: Move) {
 }
 
 pub fn watch_again() {
-  if @can_watch_again and not had_to_catch_up() { act_out(:leg) }
+  if @can_watch_again and not had_to_catch_up() { act_out(:leg_again) }
 }
 
 pub fn next_ride() {
@@ -152,18 +153,19 @@ pub fn skip() {
 }
 
 // No move can be made during a deal, so a double click on "Next ride" doesn't make one.
-type Episode = deal | leg
+type Episode = deal | leg | leg_again
 
 // This is the only action, so that no timer outlives a skip or the start of the next episode.
 action act_out(episode: Episode) {
   restart if running
 
+  @latest_episode = episode
   match episode {
     :deal => {
       begin(:dealing)
       await sleep(film.dealing_time)
     }
-    :leg => {
+    :leg | :leg_again => {
       begin(:driving)
       await sleep(film.driving_time)
       if @day.ride.latest().searched is not none {

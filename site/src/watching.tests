@@ -1,8 +1,9 @@
 // Watching the latest drive again.
-import test_tabs { BrowserTab, css, wait }
-import ./app { make_move, open_day }
+import test_tabs { BrowserTab, css, role, wait }
+import ./app { make_move, open_day, open_saved }
 import ./game { saved_day, smells }
 import ./rules/journal { Journal, Step }
+import ./views/masthead { before_the_last_move }
 
 with test_tabs
 
@@ -98,4 +99,35 @@ test "a ride whose every drive is watched twice more ends just as it would have"
   expect hauls(tab)
     == ["You", "$19", "Siti", "$9", "Mr Tan", "$7", "Uncle Raj", "$6", "Auntie Mei", "$5"]
   expect saved_day(tab) == Journal { seed: 23, steps: List.filled(6, Step.play(:swap(3))) }
+}
+
+test "a day stays finished while its last drive is watched again, and the best day stays too" {
+  set_time_limit(120s)
+  tab = open_saved(before_the_last_move(1))
+  make_move(tab, "Stay put")
+  finished = saved_day(tab)
+
+  // Counting the day again would replace this.
+  expect finished.replay().haul_of(:you).total() > 1
+  tab.store(:local, "best-haul", "1")
+  tab.click("Watch again")
+  wait(7s)
+  expect tab.is_visible("Final results") and saved_day(tab) == finished
+  expect tab.stored(:local, "best-haul") == "1"
+
+  tab.click("Watch again")
+  tab.click("Start a new day")
+  expect tab.is_visible("Ride 1 of 5") and not tab.is_visible(role(:dialog))
+}
+
+test "watching one drive again doesn't let the next give away that the day is over" {
+  set_time_limit(120s)
+  tab = open_saved(before_the_last_move(1))
+  tab.click("Watch again")
+  tab.click("Start a new day")
+  tab.click("Keep riding")
+  tab.click("Skip")
+  tab.click("Stay put")
+  tab.click("Start a new day")
+  expect tab.is_visible("Keep riding")
 }
