@@ -183,9 +183,9 @@ test "a tab that slept through a turn neither plays it again nor uncovers the ne
 }
 
 // The page's appearance, and what has the focus or is lit up by the pointer.
-type Look = ((Text, List<Int>, List<BoundingBox>, List<TestColor>), List<Text>)
+pub type Look = ((Text, List<Int>, List<BoundingBox>, List<TestColor>), List<Text>)
 
-fn look(tab: BrowserTab) -> Look {
+pub fn look(tab: BrowserTab) -> Look {
   wait(600ms)
   (appearance(tab), tab.texts(css(":focus, .move:hover, .plate button:hover, .aiming")))
 }
