@@ -13,7 +13,7 @@ import ./views/stage { cards_face_up, click_at }
 with test_tabs
 
 const held_off = "You held off Mr Tan and Auntie Mei, and still have the durian ($15)."
-const one_move = Journal { seed: 10, steps: [:play(:stay)] }
+pub const one_move = Journal { seed: 10, steps: [:play(:stay)] }
 
 fn hauls(tab: BrowserTab) -> List<Text> { tab.texts(css(".ranking :is(.who, b)")) }
 

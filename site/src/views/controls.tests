@@ -3,6 +3,8 @@ import ../app { open_day, open_saved }
 import ../friends { day_of, heist }
 import ../rules/journal { Journal }
 import ../rules/players { Players }
+import ../rules/swaps { Move }
+import ../watching { di_swaps, one_move }
 
 with test_tabs
 
@@ -70,6 +72,27 @@ test "on a phone held either way, the bus and every move or cover button are in 
   }
 
   expect is_in_view(tab, width, height) and tab.is_visible("Skip")
+}
+
+test "on a phone held either way, Watch again is in view with the bus and the other buttons" {
+  set_time_limit(120s)
+  (width, height) = each((844, 390), (390, 844))
+  eds_cover = day_of(5, [Move.stay; 5][..] + [:window])
+  ending = day_of(5, heist.flat_map(moves => moves))
+  for journal in [one_move, eds_cover, day_of(5, di_swaps), ending] {
+    tab = open_saved(journal)
+    tab.resize(width, height)
+    if tab.is_visible("I'm Di") { tab.click("I'm Di") }
+    button = tab.bounding_box("Watch again")
+    expect is_inside(button, tab.bounding_box(css(".stage"))) and is_in_view(tab, width, height)
+
+    // It's clear of the sign, which ends at 716, and of the passengers, who begin at 188.
+    canvas = tab.bounding_box(css("canvas"))
+    scale = canvas.width / 1100.0
+    expect button.x > canvas.x + 716.0 * scale
+    expect button.y + button.height < canvas.y + 188.0 * scale
+    tab.close()
+  }
 }
 
 test "the cover's button is never where a move or Skip was" {

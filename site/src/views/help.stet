@@ -48,6 +48,12 @@ pub view Help(on.close) {
         <li><b>{rival.label}</b>" {rival.habit}"</li>
       }
     </ul>
+    <h3>"Missed a drive?"</h3>
+    <p>
+      "Press Watch again, or R, to see the latest drive and its search as often as you like. It "
+      "changes nothing, and Skip ends it. In your own turn among friends it shows your bag too, so "
+      "keep it to yourself."
+    </p>
     <h3>"Play with friends, passing one device"</h3>
     <p>
       "Press Players to put up to five people in the seats. At each stop you choose one at a time, "

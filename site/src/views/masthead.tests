@@ -22,6 +22,14 @@ test "the rules explain playing with friends, and list only the rivals who are a
   expect tab.texts(css("dialog li b")) == ["Siti", "Mr Tan"]
 }
 
+test "the rules mention Watch again, and list its key" {
+  tab = open_day(10)
+  tab.click("How to play")
+  expect tab.has_text(css("dialog p"), "Press Watch again, or R,")
+  tab.click(css("dialog summary"))
+  expect tab.has_text(css("dialog details"), "Watch again")
+}
+
 test "starting over asks first, and works in the middle of a leg" {
   tab = open_day(10)
   make_move(tab, "Stay put")

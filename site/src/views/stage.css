@@ -25,6 +25,11 @@ canvas { display: block; width: 100%; aspect-ratio: 1100 / 540 }
   .picture { margin-block: -3.6% -1.8% }
 }
 
+/* On a short phone, a taller button would cover what the conductor says at an ending. */
+@media (height < 740px) and (width < 700px) {
+  .again { top: 2px; height: 24px; min-height: 0; padding-block: 0 }
+}
+
 /* A phone shows only the 800 units that the seats take up. */
 @media (width < 700px) {
   .picture { width: 137.5%; margin-left: -18.75% }
