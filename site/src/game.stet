@@ -131,6 +131,9 @@ pub fn play(move: Move) {
 }
 
 pub fn watch_again() {
+  // It writes neither the save nor the best day.
+  claim never uses Storage.set
+
   if @can_watch_again and not had_to_catch_up() { act_out(:leg_again) }
 }
 
