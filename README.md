@@ -71,8 +71,8 @@ together.
   uncovers a turn, or moves in one that has just been uncovered.
 - **Covers, the deal, the drive and the search** show and play only what an onlooker with no bag
   would know. That's the smell, the suspicion, open windows, moves in the light, and a searched bag
-  until a tunnel. Only a player's uncovered turn shows more, and nothing ever plays more. So until a
-  ride ends, nobody learns more than a lone player in their seat could.
+  until a tunnel. A drive that's watched again in an uncovered turn shows more, but plays no more. So
+  until a ride ends, nobody learns more than a lone player in their seat could.
 - **Endings and results** are for everyone, and name the players. Any player's getaway gets the
   confetti and the fanfare.
 - **A day number** gives the same deals, tunnels and gusts for any number of players, and a rival
@@ -112,6 +112,8 @@ These are proved for every ride, by the claims in site/src/rules unless another 
 - **Players are asked from the front, once a stop, and nobody is skipped.** A move changes nothing on
   the bus until the last player has chosen. Then each is played for the seat that chose it, and none
   is left over for the next leg.
+- **Watching again writes neither the save nor the best day** (game.stet, checked by the compiler).
+  That no move can be made meanwhile, and that the page comes back as it was, is only tested.
 
 ### What stays hidden
 
@@ -126,7 +128,8 @@ seating, it's proved that:
   and whatever the players have chosen. The dice don't depend on who is playing (rules/day.stet).
 - The recap, the tip and the report of a search are the same, given the same names (words.stet).
 - Each frame has the same figures, cards and speech, and the same tunes are chosen, until the ending
-  is shown (art/film.stet and art/music.stet).
+  is shown (art/film.stet and art/music.stet). Among friends, the tunes are the same on any two rides
+  that look alike to an onlooker, whoever has the screen.
 
 Two rides that look alike to any one player look alike to an onlooker too, so the group's view adds
 nothing to their own. And while someone has still to choose, the day looks alike to everyone whichever
@@ -151,13 +154,15 @@ pointer from where the last player left it.
 - That a seed and the same moves keep giving the same day, which saves and links rely on.
 - That the deals, tunnels and gusts are the same for any number of players.
 - Which names and day numbers are refused, and that a day with friends is never a best day.
+- When "Watch again" is offered, what it shows, and that the day goes on as it would have.
 - Saving, links and two tabs, the keys, double clicks, the phone layouts, and what the page says and
   draws. Page tests read back the gauges, the hauls, the chart and a few of the canvas's pixels.
 - That the page's JavaScript does what the source says. Stet 56 miscompiles one kind of comparison
   (see `evidence` in rules/rivals.stet), so page tests replay twenty days beside the native rules.
   `stet test --js` runs the other tests as JavaScript, and isn't part of the gate.
 
-Tests check which tune goes with what. Nothing checks how the browser plays them.
+Tests check which tune goes with what, and which ones the page sends to its speaker. Nothing checks
+how the browser plays them.
 
 ## The code
 
