@@ -84,65 +84,78 @@ together.
 
 ## The rules that it keeps
 
-These are proved for every ride, by the claims in site/src/rules unless another file is named.
+These are proved for every ride, by the claims in site/src/rules unless another file is named. The
+proofs are about the game's rules. That the page hands them the move that you pressed, rebuilds the
+day from the save and shows the right answer is only tested.
 
 - **There's exactly one durian until it's confiscated or carried off,** and none after that. Each of
-  the other four bags is there once too. Bags move only by swaps. The durian is confiscated just
-  when its seat is searched, and carried off just when its holder reaches the last stop and isn't
-  searched there. No move changes a ride after that.
+  the other four bags is there once too. Bags move only by swaps. The durian is confiscated if its
+  seat is searched, and carried off if its holder reaches the last stop and isn't searched there. It
+  leaves in no other way, and no move changes a ride after that.
 - **Smell comes only from seats where the durian has been.** At each stop it leaks a whiff of 128 at
-  the seat that held it before the swaps. Of each whiff at a seat, 3/8 stays and 3/8 moves a seat
-  downwind, and an open window keeps a quarter of that, rounded down. A seat's smell is the sum of
-  its whiffs. So the seat that leaked always reads at least 48, or 12 by an open window, and a window
-  changes no other seat's reading at that stop.
-- **The conductor chooses from the smell and the visible swaps alone.** His suspicion is a fixed
-  formula of those two, and at the third and sixth stops he searches the seat where it's highest.
-  Two rides that agree in those get the same searches, whatever is in the bags. He doesn't even use
-  what he found in an earlier search.
-- For every seed, each route has one tunnel in legs 1 to 3, and one in legs 4 to 6.
-- Nobody who stays put loses their bag, and no swap happens unless one side asked for it. A swap
+  the seat that held it before the swaps. Then 3/8 of each whiff stays, 3/8 moves a seat downwind and
+  the rest fades. An open window leaves a quarter of the smell at its seat, rounded down, and changes
+  no other seat's at that stop. So the seat that leaked always reads at least 48, or 12 by an open
+  window.
+- **The conductor chooses from the smell and the visible swaps alone.** At each stop he halves his
+  suspicion of a seat, adds its smell and follows the swaps that he saw. At the third and sixth stops
+  he searches his top suspect. What's in the bags makes no other difference, even once he has searched
+  one.
+- **Each ride has one tunnel in its first three drives,** and one in its last three.
+- **Nobody who stays put loses their bag,** and no swap happens unless one side asked for it. A swap
   fails only if its target stays put, or one side has another that's shorter, or as short and nearer
   the front.
-- A passenger's sightings have the ride's own smell, suspicion and search. They always know their
-  own bag, remember just those that they could follow, and are never wrong about one.
-- When a ride ends, whoever holds the durian loses all their shopping if they were searched, and
-  otherwise gets $15 for good. Everyone else adds the price of their own bag. Boarding the next ride
-  changes nobody's haul, and nobody is ever in debt. The standings list everyone once, with their own
-  haul, the richest first, and ties share a place. The other four prices are only tested.
+- **What a passenger knows is true.** They get the real smell, suspicion and search. They always know
+  their own bag, remember just the others that they could follow, and are never wrong about one.
+- **The durian's holder gets the fine or the prize.** When a ride ends, they lose all their shopping if
+  they were searched, and otherwise get $15 for good. Everyone else adds the price of their own bag,
+  though those four prices are only tested. Boarding the next ride changes nobody's haul, and nobody is
+  ever in debt.
+- **The standings list everyone once,** with their own haul and the richest first. Ties share a place.
 - **Players are asked from the front, once a stop, and nobody is skipped.** A move changes nothing on
   the bus until the last player has chosen. Then each is played for the seat that chose it, and none
-  is left over for the next leg.
-- **Watching again writes neither the save nor the best day** (game.stet, checked by the compiler).
-  That no move can be made meanwhile, and that the page comes back as it was, is only tested.
+  is left over for the next stop.
+- **Watching again never changes the day.** Only part of this is proved: the code that plays the drive
+  again writes neither the save nor the best day (game.stet). It's only tested that no move is made or
+  lost meanwhile, that the rest of the page saves nothing, and that you come back to the same place.
 
 ### What stays hidden
 
-Two rides *look alike* to an onlooker if they have the same route, smell, open windows and moves in
-the light, and each search found the same bag. To look alike to a passenger, they also have to agree in
-the bags that the passenger held, and in a tunnel in their own move and swap, who reached for their
-bag, and whether the one that they reached for was held tight. For any two such rides with the same
-seating, it's proved that:
+These proofs take any two rides that *look alike* to someone, and show that the game treats that person
+the same in both. So it gives away nothing more.
 
-- The onlooker's or the passenger's sightings are the same (rules/hidden.stet).
-- A rival makes the same move, given the same dice, whatever the seed is, whoever else is a person
-  and whatever the players have chosen. The dice don't depend on who is playing (rules/day.stet).
-- The recap, the tip and the report of a search are the same, given the same names (words.stet).
-- Each frame has the same figures, cards and speech, and the same tunes are chosen, until the ending
-  is shown (art/film.stet and art/music.stet). Among friends, the tunes are the same on any two rides
-  that look alike to an onlooker, whoever has the screen.
+- To an onlooker, two rides look alike if they have the same seating, tunnels, smell, open windows and
+  moves in the light, and each search found the same bag.
+- To a passenger, they must also agree in the bags that the passenger held, and in what they felt in
+  each tunnel. That's their own move and swap, who reached for their bag, and whether the bag that they
+  reached for was held tight.
 
-Two rides that look alike to any one player look alike to an onlooker too, so the group's view adds
-nothing to their own. And while someone has still to choose, the day looks alike to everyone whichever
-move was just made, and the same player is due (rules/day.stet).
+For any two such rides, it's proved that:
 
-It's also proved that no frame or tune depends on what a search finds, until the bag is turned over.
-When that happens is only tested. The proofs about frames and tunes leave out any that panic.
+- **That person knows the same things** (rules/hidden.stet).
+- **Rivals don't cheat.** Given the same random numbers, a rival makes the same move, whatever the day's
+  number is, whoever else is a person and whatever the players have chosen. Those random numbers don't
+  depend on who is playing (rules/day.stet).
+- **The news is the same,** given the same names. That's the recap, the tip and the report of a search
+  (words.stet).
+- **The same figures, cards, speech and tunes are chosen,** until the ending is shown (art/film.stet and
+  art/music.stet). Among friends, the tunes tell no more than an onlooker knows, whoever has the screen.
 
-The proofs stop there. That the page takes the onlooker's view for the group, and a player's only in
-their uncovered turn, is only tested. The views can read the whole day, so it's only tested that they
-give nothing away, on a few days that look alike, alone and with friends, and on one pair that differs
-in what a search finds. It's also only tested that they hold back a leg's outcome until it has been
-acted out.
+It's also proved that:
+
+- **The group's view tells a player nothing that their own turn doesn't** (rules/day.stet).
+- **Choosing later is no help.** While someone has still to choose, the day looks alike to everyone
+  whichever move was just made, and the same player is due (rules/day.stet).
+- **No picture or tune gives away what a search finds,** until the bag is turned over. When that happens
+  is only tested.
+
+The proofs stop there, and say nothing of a picture or tune whose code crashes. The page itself can read
+the whole day, so three things are only tested:
+
+- It shows the group an onlooker's view, and a player's view only in their uncovered turn.
+- It holds back what happened on a drive until that has been acted out.
+- Nothing else on it gives a secret away. That's tried on a few days that look alike, alone and with
+  friends, and on one pair that differs in what a search finds.
 
 Nothing is hidden from a player who reads the save, which has the seed and every move, or who knows
 the day's number and plays it elsewhere. Nor can the page tell who pressed "I'm Ana", or move a mouse
