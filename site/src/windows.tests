@@ -1,8 +1,13 @@
 // What's in view, in windows of every size.
+import random
 import test_tabs { BoundingBox, BrowserTab, css, wait }
 import ./app { open_day, open_saved }
-import ./friends { day_of, five }
+import ./friends { day_of, five, heist }
+import ./rules/journal { Journal }
+import ./rules/players { Players }
+import ./rules/swaps { Move }
 import ./views/controls { is_inside }
+import ./watching { one_move }
 
 with test_tabs
 
@@ -12,19 +17,53 @@ pub const small_windows: List<WindowSize> = [
   (320, 550), (375, 553), (360, 640), (568, 270), (568, 320), (640, 280), (780, 280), (1280, 560),
 ]
 
+fn is_at_least(size: WindowSize, width: Int, height: Int) -> Bool {
+  size.0 >= width and size.1 >= height
+}
+
+// The part of the picture from the sign to the floor, and from the first seat to the last.
+fn bus(tab: BrowserTab) -> BoundingBox {
+  canvas = tab.bounding_box(css("canvas"))
+  scale = canvas.width / 1100.0
+  BoundingBox {
+    x: canvas.x + 160.0 * scale,
+    y: canvas.y + 52.0 * scale,
+    width: 780.0 * scale,
+    height: 372.0 * scale,
+  }
+}
+
 // What a player would have to scroll to, or couldn't press.
 pub fn out_of_view(tab: BrowserTab, size: WindowSize) -> List<Text> {
   window = BoundingBox { x: 0.0, y: 0.0, width: F64(size.0), height: F64(size.1) }
-  var faults = List<Text>()
-  if not tab.bounding_boxes(css(".masthead, .stage, .plate")).all(it => is_inside(it, window)) {
-    faults.push("the bus")
-  }
+  parts = tab.bounding_boxes(css(".stage, .plate, main > .panel"))
+  buttons = tab.bounding_boxes(css("main button"))
+  is_news_promised = is_at_least(size, 390, 844) or is_at_least(size, 844, 390)
+  is_clear = [
+    ("the page", not tab.overflows_horizontally(css("html"))),
+    ("the title", is_inside(tab.bounding_box(css(".masthead")), window)),
+    ("the bus", is_inside(bus(tab), parts[0]) and is_inside(parts[0], window)),
+    ("a plate", parts[1..=5].all(it => is_inside(it, window))),
+    (
+      "a button",
+      buttons.all(it => is_inside(it, window) and parts.any(part => is_inside(it, part))),
+    ),
+    ("a covered button", buttons.all(it => buttons.count(other => other.overlaps(it)) == 1)),
+    (
+      "a short move",
+      tab.bounding_boxes(css(".plate > :last-child, .move")).all(it => it.height >= 32.0),
+    ),
+    ("the news", not is_news_promised or is_news_in(tab, window)),
+  ]
 
-  if not tab.bounding_boxes(css("main button")).all(it => is_inside(it, window)) {
-    faults.push("a button")
-  }
+  is_clear.filter(it => not it.1).map(it => "{it.0} at {size.0} by {size.1}")
+}
 
-  faults.map(fault => "{fault} at {size.0} by {size.1}")
+fn is_news_in(tab: BrowserTab, window: BoundingBox) -> Bool {
+  news = css("main [role=status], #outcome")
+  lines = tab.bounding_boxes(css(":is(main [role=status], #outcome) :is(h2, p)"))
+  box = tab.bounding_box(news)
+  lines.all(it => is_inside(it, box) and is_inside(it, window))
 }
 
 test "in each small window, a lone player has everything in view until they're caught" {
@@ -80,4 +119,63 @@ test "in each small window, two friends have everything in view at the first sto
   play_a_stop(tab, size, ["Ana", "Ben"])
   wait(4s)
   expect out_of_view(tab, size) == [] and tab.is_visible("Pass to Ana")
+}
+
+// The smallest windows that are promised anything, and then one drawn from each cell of a grid,
+// which is finest where there's least room.
+fn windows() -> List<WindowSize> {
+  widths = [320, 350, 400, 480, 568, 620, 700, 770, 844, 920, 1000, 1150, 1400, 2600]
+  heights = [270, 300, 340, 390, 470, 550, 600, 650, 700, 760, 844, 950, 1500]
+  var dice = random.new(1)
+  var sizes = small_windows + [(390, 844), (844, 390), (567, 550), (2600, 270), (320, 1500)]
+  for across in 1..widths.size {
+    for down in 1..heights.size {
+      (width, height) = (widths[across - 1], heights[down - 1])
+      sizes.push(
+        (width + dice.below(widths[across] - width), height + dice.below(heights[down] - height))
+      )
+    }
+  }
+
+  sizes.filter(size => is_at_least(size, 320, 550) or is_at_least(size, 568, 270))
+}
+
+const wide_names = Players {
+  names: [
+    "WWWWWWWWWW", "MMMMMMMMMM", "榴莲榴莲榴莲榴莲榴莲", "🍌🍌🍌🍌🍌🍌🍌🍌🍌🍌",
+    "🍋🍋🍋🍋🍋🍋🍋🍋🍋🍋",
+  ],
+}
+
+// Each screen at its fullest, as a saved day and the keys that lead on from it.
+fn screens() -> List<(Journal, List<Text>)> {
+  // Everyone has reached for the fourth seat's bag, there's been a search, and a tunnel is ahead.
+  mobbed = heist[0][..] + heist[1] + [:swap(3), :swap(3), :swap(3), :stay, :swap(3)]
+  fourth_is_due = Journal { ..day_of(5, mobbed + [:stay, :stay, :stay]), players: wide_names }
+  getaway = Journal { ..day_of(5, heist.flat_map(moves => moves)), players: wide_names }
+  caught = Journal { ..day_of(5, [Move.stay; 15]), players: wide_names }
+  [
+    (one_move, []),
+    (one_move, ["s"]),
+    (fourth_is_due, []),
+    (fourth_is_due, ["enter"]),
+    (fourth_is_due, ["enter", "r"]),
+    (fourth_is_due, ["r"]),
+    (getaway, []),
+    (caught, []),
+  ]
+}
+
+test "every screen is in view in any window of at least 320 by 550, or 568 by 270" {
+  set_time_limit(300s)
+  (journal, keys) = screens()[each(0..8)]
+  tab = open_saved(journal)
+  for key in keys { tab.press(key) }
+  expect tab.is_visible("Skip") == keys.any(key => key != "enter")
+  faults = windows().flat_map(size => {
+    tab.resize(size.0, size.1)
+    out_of_view(tab, size)
+  })
+
+  expect faults == []
 }
