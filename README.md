@@ -40,8 +40,9 @@ link such as `/?day=10` starts that day's deals, and asks first if that would gi
 an unfinished day. A linked day that's played alone counts as a best day. Saves and links name no
 version of the rules, so old ones have to keep their days.
 
-On a phone, upright or sideways, the bus, "Watch again" and every move or cover button are in view
-together.
+In any window that's at least 320 by 550, or at least 568 by 270, the bus, the plates, "Watch again",
+Skip and every move, cover or ending button are in view together. A move's button is at least 32 pixels
+high. The news may need scrolling, in its own box, unless the window is at least 390 by 844 or 844 by 390.
 
 ### Watching again
 

@@ -17,43 +17,74 @@
 html, body { background: var(--paper) }
 :where(.page) :is(h1, h2, p) { margin: 0 }
 
-/* The page narrows in a short window, so that the bus and its buttons fit without scrolling. */
+/* The masthead and the game share the window's height, and only the aside runs on below it. So the
+   focus never has to scroll the page. The bus gets the height that the plates and the fullest panel
+   leave, and news that still doesn't fit scrolls in its own box. */
 .page {
+  --height: max(100dvh, 550px);
+  --bus-height: calc(var(--height) - 400px);
   display: grid;
-  grid-template-columns: minmax(0, 1fr) 296px;
+  grid-template: auto minmax(0, max-content) / minmax(0, 1fr) 296px;
+  align-content: start;
+  height: var(--height);
   gap: 10px 16px;
   max-width: clamp(1080px, (100dvh - 345px) * 2.04 + 344px, 1560px);
   margin-inline: auto;
-  padding: 10px 16px 16px;
+  padding: 10px 16px 4px;
 }
 
-main { container-type: inline-size; outline: none }
-aside { display: grid; align-content: start; gap: 10px }
+main {
+  container-type: inline-size;
+  display: flex;
+  flex-direction: column;
+  justify-self: center;
+  width: min(100%, var(--bus-height) * 2.5);
+  outline: none;
+}
+
+aside { display: grid; align-self: start; gap: 10px; padding-bottom: 16px }
 .panel { padding: 10px 14px; border: 1px solid var(--edge); border-radius: 16px; background: var(--panel) }
 .panel > h2 { font-size: 1rem; font-weight: 800 }
 
 button[aria-disabled="true"] { opacity: 0.5; cursor: default }
 
 @media (width < 1000px) {
-  .page { grid-template-columns: minmax(0, 1fr) }
+  .page {
+    --bus-height: calc(var(--height) - 410px);
+    grid-template: auto minmax(0, max-content) 0 / minmax(0, 1fr);
+    padding-bottom: 0;
+  }
+
   aside { grid-template-columns: repeat(auto-fit, minmax(280px, 1fr)); align-items: start }
 }
 
 @media (width < 700px) {
-  .page { padding: 8px 8px 16px }
+  .page { --bus-height: calc(var(--height) * 0.36); padding: 8px 8px 0 }
+  main { width: min(100%, var(--bus-height) * 1.82) }
 }
 
-/* On a phone that's sideways, the moves go beside the bus, which gets the height that's left over. */
-@media (height < 500px) and (width >= 560px) {
-  .page { gap: 4px 16px; padding: 2px 8px 16px }
+@media (height < 740px) and (width < 1000px) {
+  .page { row-gap: 4px; padding-top: 2px }
+}
+
+/* In a window that's short and wide, the moves go beside the bus. */
+@media (height < 680px) and (width >= 560px) and (orientation: landscape) {
+  .page {
+    --height: max(100dvh, 270px);
+    --bus-height: clamp(var(--height) - 188px, 160px, var(--height) - 130px);
+    grid-template-rows: auto minmax(0, max(340px, 45vw)) 0;
+    max-width: 1560px;
+    row-gap: 4px;
+    padding: 2px 8px 0;
+  }
 
   main {
     display: grid;
-    grid-template-columns: minmax(0, max((100dvh - 178px) * 2.5, 380px)) minmax(200px, 1fr);
-    grid-template-rows: auto 1fr;
+    grid-template: minmax(0, max-content) 1fr / minmax(0, calc(var(--bus-height) * 2.5)) minmax(clamp(200px, 31vw, 270px), 1fr);
     column-gap: 8px;
-    margin-bottom: 6px;
+    margin-bottom: 2px;
+    width: 100%;
   }
 
-  main > .panel { grid-area: 1 / 2 / span 2 }
+  main > .panel { grid-area: 1 / 2 / span 2; contain: size }
 }

@@ -20,10 +20,14 @@ pub fn open_day(seed: Int) -> BrowserTab {
 
 pub fn open_saved(journal: Journal) -> BrowserTab {
   tab = open_blank_tab()
+  load(tab, journal)
+  tab
+}
+
+pub fn load(tab: BrowserTab, journal: Journal) {
   tab.set_frame_rate(2)
   tab.store(:local, "journal", json.encode(journal))
   tab.visit("/")
-  tab
 }
 
 pub fn make_move(tab: BrowserTab, label: Str) {

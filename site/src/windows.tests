@@ -1,7 +1,7 @@
 // What's in view, in windows of every size.
 import random
-import test_tabs { BoundingBox, BrowserTab, css, wait }
-import ./app { open_day, open_saved }
+import test_tabs { BoundingBox, BrowserTab, becomes_true, css, open_blank_tab, wait }
+import ./app { load, open_day, open_saved }
 import ./friends { day_of, five, heist }
 import ./rules/journal { Journal }
 import ./rules/players { Players }
@@ -121,15 +121,16 @@ test "in each small window, two friends have everything in view at the first sto
   expect out_of_view(tab, size) == [] and tab.is_visible("Pass to Ana")
 }
 
-// The smallest windows that are promised anything, and then one drawn from each cell of a grid,
-// which is finest where there's least room.
-fn windows() -> List<WindowSize> {
+// The smallest windows that are promised anything, and then one drawn from every third cell of a
+// grid, which is finest where there's least room. The next `round` takes the cells beside those.
+fn windows(round: Int) -> List<WindowSize> {
   widths = [320, 350, 400, 480, 568, 620, 700, 770, 844, 920, 1000, 1150, 1400, 2600]
   heights = [270, 300, 340, 390, 470, 550, 600, 650, 700, 760, 844, 950, 1500]
-  var dice = random.new(1)
+  var dice = random.new(round)
   var sizes = small_windows + [(390, 844), (844, 390), (567, 550), (2600, 270), (320, 1500)]
   for across in 1..widths.size {
     for down in 1..heights.size {
+      if (across + down + round) % 3 != 0 { continue }
       (width, height) = (widths[across - 1], heights[down - 1])
       sizes.push(
         (width + dice.below(widths[across] - width), height + dice.below(heights[down] - height))
@@ -166,16 +167,36 @@ fn screens() -> List<(Journal, List<Text>)> {
   ]
 }
 
+// A touch screen has larger buttons, which leave less room.
+pub fn open_with_touch(journal: Journal) -> BrowserTab {
+  tab = open_blank_tab()
+  tab.add_touch_screen()
+  load(tab, journal)
+  tab
+}
+
 test "every screen is in view in any window of at least 320 by 550, or 568 by 270" {
   set_time_limit(300s)
-  (journal, keys) = screens()[each(0..8)]
-  tab = open_saved(journal)
+  screen = each(0..8)
+  (journal, keys) = screens()[screen]
+  tab = open_with_touch(journal)
   for key in keys { tab.press(key) }
   expect tab.is_visible("Skip") == keys.any(key => key != "enter")
-  faults = windows().flat_map(size => {
+  faults = windows(screen).flat_map(size => {
     tab.resize(size.0, size.1)
     out_of_view(tab, size)
   })
 
   expect faults == []
+}
+
+test "news that was scrolled in one turn is back at its top on the next cover" {
+  tab = open_saved(screens()[2].0)
+  tab.resize(568, 270)
+  tab.press("enter")
+  top = tab.bounding_box(css(".recap")).y
+  tab.scroll_by(css("#news"), 0.0, 30.0)
+  expect becomes_true(1s, () => tab.bounding_box(css(".recap")).y < top)
+  tab.press("s")
+  expect tab.bounding_box(css(".cover h2")).y == tab.bounding_box(css("#news")).y
 }

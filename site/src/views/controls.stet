@@ -10,6 +10,13 @@ live next_player = game.day.name_in(game.day.turn())
 // No move's button is drawn for the group, since the focus or a highlight would stay on the last
 // one that was pressed.
 pub view Controls() {
+  // The next cover or turn is read from its top, however far the last one was scrolled.
+  task rewind_news {
+    restart on game.watcher
+
+    Window.scroll("news", 0, 0)
+  }
+
   <section
     class="panel controls"
     class.shared={game.watcher is none}
@@ -17,7 +24,7 @@ pub view Controls() {
     aria-label={if game.watcher is none { "For everyone" } else { "Your move" }}
   >
     <div class="news">
-      <div role="status"><News/></div>
+      <div id="news" role="status"><News/></div>
       if game.is_acting_out {
         <button class="small" on.click={game.skip()}>
           <Icon name={icons.fast_forward}/>"Skip"

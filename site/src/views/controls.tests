@@ -5,6 +5,7 @@ import ../rules/journal { Journal }
 import ../rules/players { Players }
 import ../rules/swaps { Move }
 import ../watching { di_swaps, one_move }
+import ../windows { small_windows }
 
 with test_tabs
 
@@ -97,7 +98,8 @@ test "on a phone held either way, Watch again is in view with the bus and the ot
 
 test "the cover's button is never where a move or Skip was" {
   set_time_limit(120s)
-  (width, height) = each((844, 390), (667, 375), (390, 844), (320, 600), (720, 900), (1280, 800))
+  sizes = small_windows + [(844, 390), (667, 375), (390, 844), (320, 600), (720, 900), (1280, 800)]
+  (width, height) = sizes[each(0..sizes.size)]
   tab = open_saved(day_of(2, [:stay]))
   tab.resize(width, height)
   button = tab.bounding_box("I'm Ben")

@@ -17,9 +17,24 @@ em { color: light-dark(#5f8408, #c6f03c) }
   .ride-number { order: 2; padding: 0; font-size: 0.8rem }
 }
 
-@media (height < 500px) and (width >= 560px) {
+@media (height < 740px) and (width < 1000px) {
   .masthead { flex-wrap: nowrap }
-  h1 { font-size: 1.15rem }
+  .tagline { display: none }
+}
+
+/* A short phone that's upright has the ride's number under the title. */
+@media (height < 740px) and (width < 560px) {
+  .masthead { display: grid; grid-template-columns: 1fr repeat(4, minmax(0, 44px)) }
+  .ride-number { grid-area: 2 / 1; line-height: 1.1 }
+  button { grid-row: 1 / span 2; width: auto; min-width: 0; padding-inline: 0 }
+}
+
+@media (height < 680px) and (width >= 560px) and (orientation: landscape) {
+  h1 { flex: 1; font-size: 1.15rem }
   .tagline { display: none }
   .ride-number { order: 0; padding-inline-end: 6px }
+}
+
+@media (height < 340px) {
+  button { height: 32px; min-height: 0; padding-block: 0 }
 }

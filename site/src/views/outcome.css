@@ -1,6 +1,5 @@
 .outcome {
   display: flex;
-  flex-wrap: wrap;
   align-items: center;
   justify-content: space-between;
   gap: 10px;
@@ -9,11 +8,12 @@
   padding-inline: 18px;
 }
 
+#outcome { max-height: 100%; overflow: hidden auto; overflow-wrap: anywhere }
 .won { border-color: var(--gold); background: var(--gold-wash) }
 .lost { border-color: var(--alarm) }
 .lost h2 { color: var(--alarm) }
 h2 { font-size: 1.35rem; font-weight: 800 }
-.onward { height: 56px; padding-inline: 26px; font-size: 1.05rem; font-weight: 700 }
+.onward { flex: none; height: 56px; padding-inline: 26px; font-size: 1.05rem; font-weight: 700 }
 
 .results { width: 26rem; background: var(--panel) }
 .results h2 { margin-bottom: 12px; outline: none; font-size: 1.6rem; text-align: center }
@@ -25,12 +25,21 @@ footer { display: flex; flex-wrap: wrap; justify-content: center; gap: 8px; marg
   .outcome { min-height: 84px }
 }
 
-@media (width < 700px) {
-  .onward { width: 100% }
+@container (620px <= width < 760px) {
+  .outcome { font-size: 0.85rem }
+  h2 { font-size: 1.1rem }
 }
 
-@media (height < 500px) and (width >= 560px) {
-  .outcome { align-content: space-between; margin-top: 0; padding: 10px; font-size: 0.85rem }
+@container (width < 620px) {
+  .outcome { flex-direction: column; align-items: stretch }
+}
+
+@media (height < 680px) {
+  .outcome { gap: 6px; margin-top: 4px; padding: 8px 10px; font-size: 0.85rem }
   h2 { font-size: 1.1rem }
-  .onward { width: 100% }
+  .onward { height: 44px }
+}
+
+@media (height < 680px) and (width >= 560px) and (orientation: landscape) {
+  .outcome { flex-direction: column; align-items: stretch; margin-top: 0 }
 }

@@ -24,7 +24,7 @@
 }
 
 .mine { background: var(--gold-wash); box-shadow: 0 0 0 2px var(--gold) }
-h2 { font-size: 0.95rem; font-weight: 800; line-height: 1.1; text-align: center; overflow-wrap: anywhere }
+h2 { max-height: 3lh; overflow: clip; overflow-clip-margin: 2px; font-size: 0.95rem; font-weight: 800; line-height: 1.1; text-align: center; overflow-wrap: anywhere }
 .deed { color: var(--muted-foreground); text-align: center }
 
 .gauge { display: grid; grid-template-columns: 1fr auto; gap: 1px; font-variant-numeric: tabular-nums }
@@ -59,8 +59,8 @@ button:hover { filter: brightness(1.12) }
   button { gap: 2px; font-size: min(3.7cqw, 0.75rem) }
 }
 
-@media (height < 500px) and (width >= 560px) {
-  .plates { container-type: inline-size; padding: 0 13.636% 4px }
+@media (height < 680px) and (width >= 560px) and (orientation: landscape) {
+  .plates { container-type: inline-size; align-content: start; padding: 0 13.636% 4px }
   .plate { gap: 2px; margin: 0 1px; padding: 4px 3px 3px; font-size: min(2.6cqw, 0.7rem) }
   h2 { font-size: min(3cqw, 0.85rem) }
   .deed { min-height: 0; margin-inline: -3px; font-size: min(2.5cqw, 0.7rem) }
@@ -68,4 +68,12 @@ button:hover { filter: brightness(1.12) }
   .holding { font-size: min(2.5cqw, 0.7rem) }
   button, .holding, .no-swap { min-height: 38px }
   button { gap: 2px; font-size: min(3.4cqw, 0.75rem) }
+}
+
+@media (height < 340px) {
+  .plates { padding-bottom: 2px }
+  .plate { gap: 1px; padding-block: 2px; line-height: 1.15 }
+  .track { height: 3px }
+  .suspicion { margin-bottom: 1px }
+  button, .holding, .no-swap { height: 32px; min-height: 32px }
 }

@@ -1,4 +1,16 @@
-.stage { position: relative; overflow: hidden; border-radius: 16px 16px 0 0; background: #4a4550 }
+/* If the picture is too tall for it, the sky and the road are cut off. */
+.stage {
+  position: relative;
+  display: flex;
+  flex: none;
+  flex-direction: column;
+  justify-content: center;
+  max-height: var(--bus-height);
+  overflow: hidden;
+  border-radius: 16px 16px 0 0;
+  background: #4a4550;
+}
+
 canvas { display: block; width: 100%; aspect-ratio: 1100 / 540 }
 .aiming { cursor: pointer }
 
@@ -20,13 +32,10 @@ canvas { display: block; width: 100%; aspect-ratio: 1100 / 540 }
   .again :global(svg) { display: none }
 }
 
-/* A short window does without most of the sky and the road. */
-@media (height < 740px) {
-  .picture { margin-block: -3.6% -1.8% }
-}
-
-/* On a short phone, a taller button would cover what the conductor says at an ending. */
+/* A short phone does without most of the sky and the road, so a taller button would cover what the
+   conductor says at an ending. */
 @media (height < 740px) and (width < 700px) {
+  .stage { max-height: min(var(--bus-height), 60cqw) }
   .again { top: 2px; height: 24px; min-height: 0; padding-block: 0 }
 }
 
@@ -35,7 +44,8 @@ canvas { display: block; width: 100%; aspect-ratio: 1100 / 540 }
   .picture { width: 137.5%; margin-left: -18.75% }
 }
 
-/* Sideways, it shows the whole bus and little else. */
-@media (height < 500px) and (width >= 560px) {
-  .picture { width: auto; margin: -4% 0 -5% }
+/* Beside the moves, it shows the whole bus, and the plates cover as much of the road as they need. */
+@media (height < 680px) and (width >= 560px) and (orientation: landscape) {
+  .stage { justify-content: start; max-height: none }
+  .picture { width: auto; margin: -4% 0 0 }
 }
