@@ -34,7 +34,10 @@ $15 for good. Being caught with it ends the ride and costs all your other shoppi
 $4. Any other bag adds $1 to $5 to that shopping. After each ride, the chart shows where the durian
 really went.
 
-Escape skips to the next stop. The day is saved at every move, and every tab shows the same one. A
+Skip or Escape ends a drive early. For half a second after Skip has gone, a tap or a click where it was
+does nothing, though the keys work.
+
+The day is saved at every move, and every tab shows the same one. A
 tab that slept through another's moves catches up at its next press, in place of acting on it. A
 link such as `/?day=10` starts that day's deals, and asks first if that would give up the moves of
 an unfinished day. A linked day that's played alone counts as a best day. Saves and links name no

@@ -7,6 +7,7 @@ import ./views/controls { Controls }
 import ./views/masthead { Masthead }
 import ./views/outcome { Outcome }
 import ./views/plates { Plates }
+import ./views/skip { Shield }
 import ./views/stage { Stage }
 import ./views/standings { Standings }
 import ./views/trail { Trail }
@@ -26,6 +27,7 @@ view Page() {
       <Trail/>
       <Standings/>
     </aside>
+    <Shield/>
     <dialog.ConfirmDialog/>
     <tooltips.Tooltips/>
   </div>

@@ -9,7 +9,6 @@
 }
 
 .news { display: flex; align-items: center; align-self: stretch; gap: 14px; line-height: 1.35 }
-.news > button { flex: none }
 #news { max-height: 100%; overflow: hidden auto; overflow-wrap: anywhere }
 .recap { font-size: 1.05rem; font-weight: 700 }
 .forecast { color: var(--muted-foreground) }
@@ -32,13 +31,14 @@
 .move strong { display: flex; align-items: center; gap: 6px; font-size: 1rem }
 .move small { color: inherit; font-size: 0.76rem; font-weight: 400 }
 
-/* The cover's button is never where a move's button or Skip was, so a late tap on those misses it. */
+/* The cover's button is never where a move's button was, so a second tap on that misses it. */
 .shared .news { grid-column: 1 / -1; justify-content: space-between }
 .cover .news { flex-direction: row-reverse; justify-content: start; gap: 18px }
 h2 { font-size: 1.35rem; font-weight: 800 }
 
 .uncover {
   display: block;
+  flex: none;
   height: auto;
   min-width: 9rem;
   max-width: min(100%, 20rem);

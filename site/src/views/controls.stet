@@ -4,6 +4,7 @@ import icons { Icon }
 import ../game
 import ../rules/route { ends_in_check }
 import ../words
+import ./skip { Skip }
 
 live next_player = game.day.name_in(game.day.turn())
 
@@ -25,11 +26,7 @@ pub view Controls() {
   >
     <div class="news">
       <div id="news" role="status"><News/></div>
-      if game.is_acting_out {
-        <button class="small" on.click={game.skip()}>
-          <Icon name={icons.fast_forward}/>"Skip"
-        </button>
-      }
+      if game.is_acting_out { <Skip/> }
       if game.is_covered {
         <button class="uncover" autofocus on.click={game.uncover()}>"I'm {@next_player}"</button>
       }

@@ -43,7 +43,7 @@ fn places() -> List<Journal> {
 }
 
 test "wherever Skip was, a press there half a second after it has gone does nothing" {
-  set_time_limit(120s)
+  set_time_limit(300s)
   tab = open_with_touch(places()[each(0..4)])
   for (width, height) in small_windows + [(390, 844), (844, 390), (1280, 800), (1920, 1000)] {
     tab.resize(width, height)

@@ -14,7 +14,7 @@
 canvas { display: block; width: 100%; aspect-ratio: 1100 / 540 }
 .aiming { cursor: pointer }
 
-/* It's on the roof, so it takes no room from the moves, and a late tap on Skip misses it. */
+/* It's on the roof, so it takes no room from the moves. */
 .again {
   position: absolute;
   top: 8px;

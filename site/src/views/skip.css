@@ -1,0 +1,2 @@
+button { flex: none }
+.shield { position: fixed; z-index: 1 }
