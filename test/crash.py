@@ -121,6 +121,29 @@ def moves_survive(browser):
     assert hauls == ["You", "$19", "Siti", "$9", "Mr Tan", "$7", "Uncle Raj", "$6", "Auntie Mei", "$5"], hauls
 
 
+def a_best_day_survives(browser):
+    start_day_23(browser)
+    while browser.press("Open window", "Skip", "Next ride", "Final results") != "Final results":
+        pass
+    [best] = browser.texts("dialog .mine b")
+    browser.crash()
+    browser.press("Final results")
+    browser.expect(f"Your best day so far is {best}.")
+
+
+def a_link_asks_before_giving_up_the_moves_that_came_back(browser):
+    start_day_23(browser)
+    swap_with_mei(browser, 5)
+    browser.crash(then_visit="/?day=10")
+    browser.expect("Start the day in this link?")
+    browser.expect("Last stop next")
+    browser.press("New day")
+    browser.expect("Just boarded")
+    browser.press("Stay put")
+    browser.crash()
+    browser.expect("You held off Mr Tan and Auntie Mei, and still have the durian ($15).")
+
+
 class Quiet(http.server.SimpleHTTPRequestHandler):
     def log_message(self, *_):
         pass
@@ -135,7 +158,7 @@ def main():
     site = functools.partial(Quiet, directory=os.environ["SITE"])
     server = http.server.ThreadingHTTPServer(("127.0.0.1", int(os.environ["PORT"])), site)
     threading.Thread(target=server.serve_forever, daemon=True).start()
-    for test in [moves_survive]:
+    for test in [moves_survive, a_best_day_survives, a_link_asks_before_giving_up_the_moves_that_came_back]:
         with tempfile.TemporaryDirectory(ignore_cleanup_errors=True) as profile:
             browser = Browser(profile)
             try:

@@ -224,3 +224,37 @@ test "a poorer day doesn't replace the best one" {
   tab.click("Final results")
   expect tab.is_visible("Your best day so far is $70.")
 }
+
+// A killed browser can undo a minute of writes to this area. test/crash.py kills a real one.
+test "whatever is played, nothing but the mute button is saved where a crash can lose it" {
+  set_time_limit(120s)
+  tab = open_day(10)
+  finish_day(tab)
+  tab.click("Mute")
+  tab.run_random_steps(30)
+  expect tab.stored_keys(:local) == ["muted"]
+}
+
+test "a day and a best day from before saves outlasted a crash still open, whatever the names" {
+  set_time_limit(120s)
+  tab = open_blank_tab()
+  tab.set_frame_rate(2)
+  old_save = `{"seed":10,"steps":[{"play":"window"}],"players":{"names":["Ana","Mr  Tan"]}}`
+  tab.store(:local, "journal", old_save)
+  tab.store(:local, "best-haul", "31")
+  tab.visit("/")
+  expect tab.texts(css(".cover h2")) == ["Pass to Mr Tan"]
+  tab.click(css(".uncover"))
+  tab.click("Stay put")
+  tab.reload()
+  expect smells(tab) == ["0", "66", "21", "18", "0"]
+
+  // This day alone is a poorer one.
+  tab.visit("/?day=10")
+  tab.click("New day")
+  finish_day(tab)
+  tab.reload()
+  tab.click("Final results")
+  expect tab.texts(css("dialog .mine b")) != ["$31"]
+  expect tab.is_visible("Your best day so far is $31.")
+}
