@@ -37,11 +37,20 @@ really went.
 Skip or Escape ends a drive early. For half a second after Skip has gone, a tap or a click where it was
 does nothing, though the keys work.
 
-The day is saved at every move, and every tab shows the same one. A
-tab that slept through another's moves catches up at its next press, in place of acting on it. A
-link such as `/?day=10` starts that day's deals, and asks first if that would give up the moves of
-an unfinished day. A linked day that's played alone counts as a best day. Saves and links name no
-version of the rules, so old ones have to keep their days.
+The day is saved at every move, and every tab shows the same one. A tab that slept through another's
+moves catches up at its next press, in place of acting on it. A link such as `/?day=10` starts that
+day's deals, and asks first if that would give up the moves of an unfinished day. A linked day that's
+played alone counts as a best day. Saves and links name no version of the rules, so old ones have to
+keep their days.
+
+A move or a best day that's five seconds old survives a crash of the browser, and is back a moment
+after the page opens. These can still be lost:
+
+- In a crash, a newer move, or one that's made in that moment, and the last minute's presses of Mute.
+- Anything that the browser won't store, or that it clears, as when a private window is closed. If it
+  refuses IndexedDB alone, a crash can take a minute of moves.
+- Moves in a tab that still runs a version from before saves outlasted a crash. That version's day is
+  taken over just once, when this one first opens.
 
 In any window that's at least 320 by 550, or at least 568 by 270, the bus, the plates, "Watch again",
 Skip and every move, cover or ending button are in view together. A move's button is at least 32 pixels

@@ -13,7 +13,8 @@ with test_tabs
 pub fn open_day(seed: Int) -> BrowserTab {
   tab = open_blank_tab()
   tab.set_frame_rate(2)
-  tab.store(:local, "journal", none)
+  tab.visit("/")
+  tab.store(:unsent, "journal", none)
   tab.visit("/?day={seed}")
   tab
 }
@@ -24,10 +25,12 @@ pub fn open_saved(journal: Journal) -> BrowserTab {
   tab
 }
 
+// A test can store in this area only once the page is open.
 pub fn load(tab: BrowserTab, journal: Journal) {
   tab.set_frame_rate(2)
-  tab.store(:local, "journal", json.encode(journal))
   tab.visit("/")
+  tab.store(:unsent, "journal", json.encode(journal))
+  tab.reload()
 }
 
 pub fn make_move(tab: BrowserTab, label: Str) {

@@ -173,11 +173,11 @@ test "a turn is uncovered in one tab only, and is played once if both have it op
 test "a tab that slept through a turn neither plays it again nor uncovers the next" {
   tab = open_saved(day_of(5, []))
   tab.click("I'm Di")
-  tab.store(:local, "journal", json.encode(day_of(5, [:window])), is_heard: false)
+  tab.store(:unsent, "journal", json.encode(day_of(5, [:window])), is_heard: false)
   tab.click("Stay put")
   expect cover(tab) == ["Pass to Ed"] and saved_day(tab) == day_of(5, [:window])
 
-  tab.store(:local, "journal", json.encode(day_of(5, [:window, :stay])), is_heard: false)
+  tab.store(:unsent, "journal", json.encode(day_of(5, [:window, :stay])), is_heard: false)
   tab.click("I'm Ed")
   expect cover(tab) == ["Pass to Ana"]
 }
@@ -299,7 +299,7 @@ test "the page plays out a saved day with friends just as the rules do here" {
       save.steps.push(if save.replay().is_riding() { :play(moves[step % 7]) } else { :board_next })
     }
 
-    tab.store(:local, "journal", json.encode(save))
+    tab.store(:unsent, "journal", json.encode(save))
     wait(100ms)
     day = save.replay()
     expect suspicions(tab) == day.ride.latest().suspicion.map(level => "{level}")

@@ -11,11 +11,18 @@ import ./rules/swaps { Move }
 
 const seed_count = 1_000_000
 
-// Another tab's moves are followed, so two tabs never play the same day in two ways.
-live saved = storage.slot("journal", Journal { seed: 0 }, on.outside_change: follow_other_tab())
-live best = storage.slot("best-haul", 0)
+// Another tab's moves are followed, so two tabs never play the same day in two ways. The area
+// `:unsent` outlasts a crash, and what it puts back arrives as another tab's moves do.
+live saved =
+  storage.slot("journal", Journal { seed: 0 }, area: :unsent, on.outside_change: follow_other_tab())
 
-var journal = @saved.found else Journal { seed: Random.below(seed_count) }
+live best = storage.slot("best-haul", 0, area: :unsent)
+
+// Earlier versions saved here. These are only read.
+live old_saved = storage.slot("journal", Journal { seed: 0 })
+live old_best = storage.slot("best-haul", 0)
+
+var journal = @saved.found else @old_saved.found else Journal { seed: Random.below(seed_count) }
 
 pub var act = Act.waiting
 var act_began = Clock.monotonic()
@@ -26,7 +33,7 @@ var is_uncovered = false
 
 pub live day = @journal.replay()
 pub live is_alone = @day.players.is_alone()
-pub live best_haul = @best.value
+pub live best_haul = max(@best.value, @old_best.value)
 
 // Whose eyes the page is drawn through. It's none while a whole group may be looking.
 pub live watcher: Passenger? = if @is_alone or @is_uncovered {
@@ -63,6 +70,7 @@ pub live standings = if @is_ride_over { @day.standings() } else { @day.standings
 // A link can name the day to play. It's then taken out of the address, or a reload would start that
 // day again.
 task open_first_day {
+  await crash_recovery()
   _ = change_to(@journal)
   seed = router.query("day")?.to_int() else return
   if @has_nothing_to_lose or await agrees_to_give_up("Start the day in this link?") {
@@ -71,6 +79,10 @@ task open_first_day {
 
   router.replace("/")
 }
+
+// Until the moves that a crash took are back, the day may only seem to have nothing to lose.
+// Nothing announces that there were none, but a file is read only after they've been looked for.
+fn crash_recovery() { _ = await Storage.get_file("none") }
 
 pub fn agrees_to_give_up(question: Str) -> Bool {
   await dialog.confirm(

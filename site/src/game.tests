@@ -28,7 +28,7 @@ test "a second tab follows the first, even in the middle of its own leg" {
 test "a tab that slept through another's moves doesn't undo them" {
   tab = open_day(10)
   elsewhere = played(10, :between_rides)
-  tab.store(:local, "journal", json.encode(elsewhere), is_heard: false)
+  tab.store(:unsent, "journal", json.encode(elsewhere), is_heard: false)
   tab.click("Open window")
   expect saved_day(tab) == elsewhere and tab.is_visible("You were caught with the durian!")
 }
@@ -36,7 +36,7 @@ test "a tab that slept through another's moves doesn't undo them" {
 test "a deal that another tab cut short doesn't give away the next leg's ending" {
   tab = open_saved(played(10, :between_rides))
   tab.click("Next ride")
-  tab.store(:local, "journal", json.encode(played(10, :mid_ride)))
+  tab.store(:unsent, "journal", json.encode(played(10, :mid_ride)))
   wait(100ms)
   tab.click("Stay put")
   wait(2s)
@@ -73,7 +73,7 @@ fn played(seed: Int, progress: Progress) -> Journal {
 }
 
 pub fn saved_day(tab: BrowserTab) -> Journal {
-  json.decode<Journal>(tab.stored(:local, "journal") else panic("no day is saved"))
+  json.decode<Journal>(tab.stored(:unsent, "journal") else panic("no day is saved"))
 }
 
 fn shows(tab: BrowserTab, kept: Journal) -> Bool {
@@ -102,7 +102,7 @@ test "however the page is opened, an unfinished day is given up only for a yes" 
     is_asked = link is not none and progress is :mid_ride | :between_rides
     for answer in Answer.all {
       if not is_asked and answer != :yes { continue }
-      tab.store(:local, "journal", json.encode(before))
+      tab.store(:unsent, "journal", json.encode(before))
       tab.visit(if link is some(linked) { "/?day={linked}" } else { "/" })
       expect tab.is_visible(role(:dialog)) == is_asked
       if is_asked { give(tab, answer) }
@@ -141,11 +141,11 @@ test "whatever is done in a tab that has fallen behind, it catches up and overwr
   ] {
     behind = played(10, progress)
     if elsewhere == behind { continue }
-    tab.store(:local, "journal", json.encode(behind))
+    tab.store(:unsent, "journal", json.encode(behind))
     tab.reload()
     for index, button in buttons {
       if index == buttons.size - 1 {
-        tab.store(:local, "journal", json.encode(elsewhere), is_heard: false)
+        tab.store(:unsent, "journal", json.encode(elsewhere), is_heard: false)
       }
 
       tab.click(button)
@@ -161,11 +161,11 @@ test "whatever was interrupted before it, a leg is acted out in full before its 
   (progress, buttons) = changes[each(0..changes.size)]
   tab = open_day(10)
   for pause in [0ms, 3500ms] {
-    tab.store(:local, "journal", json.encode(played(10, progress)))
+    tab.store(:unsent, "journal", json.encode(played(10, progress)))
     tab.reload()
     for button in buttons { tab.click(button) }
     wait(pause)
-    tab.store(:local, "journal", json.encode(played(10, :mid_ride)))
+    tab.store(:unsent, "journal", json.encode(played(10, :mid_ride)))
     wait(100ms)
 
     // The drive and the search each take 3.2 seconds.
@@ -191,7 +191,7 @@ test "the page plays out a saved day just as the rules do here" {
   tab = open_day(0)
   for seed in 0..12 {
     save = Journal { seed, steps: [ride; 5].flat_map(steps => steps) }
-    tab.store(:local, "journal", json.encode(save))
+    tab.store(:unsent, "journal", json.encode(save))
     wait(100ms)
     expected = save.replay()
     expect tab.texts(css(".suspicion b"))
@@ -202,8 +202,8 @@ test "the page plays out a saved day just as the rules do here" {
 }
 
 test "a link or a save that makes no sense starts a new day" {
-  tab = open_blank_tab()
-  tab.store(:local, "journal", `{"seed":10,"steps":[{"play":{"swap":9}}]}`)
+  tab = open_day(10)
+  tab.store(:unsent, "journal", `{"seed":10,"steps":[{"play":{"swap":9}}]}`)
   tab.visit("/?day=tuesday")
   expect tab.count(css(".deed", text: "Just boarded")) == 5
 }
@@ -219,7 +219,7 @@ test "the game goes on when nothing can be saved" {
 test "a poorer day doesn't replace the best one" {
   set_time_limit(120s)
   tab = open_day(10)
-  tab.store(:local, "best-haul", "70")
+  tab.store(:unsent, "best-haul", "70")
   finish_day(tab)
   tab.click("Final results")
   expect tab.is_visible("Your best day so far is $70.")

@@ -114,11 +114,11 @@ test "a day stays finished while its last drive is watched again, and the best d
 
   // Counting the day again would replace this.
   expect finished.replay().haul_of(:you).total() > 1
-  tab.store(:local, "best-haul", "1")
+  tab.store(:unsent, "best-haul", "1")
   tab.click("Watch again")
   wait(7s)
   expect tab.is_visible("Final results") and saved_day(tab) == finished
-  expect tab.stored(:local, "best-haul") == "1"
+  expect tab.stored(:unsent, "best-haul") == "1"
 
   tab.click("Watch again")
   tab.click("Start a new day")
@@ -277,7 +277,7 @@ test "a reload ends it on the cover, even if the turn was uncovered" {
 test "a tab that slept through a move catches up, in place of playing an old drive" {
   tab = open_saved(one_move)
   elsewhere = Journal { seed: 10, steps: [:play(:stay), :play(:stay)] }
-  tab.store(:local, "journal", json.encode(elsewhere), is_heard: false)
+  tab.store(:unsent, "journal", json.encode(elsewhere), is_heard: false)
   tab.click("Watch again")
   expect smells(tab) == ["0", "24", "104", "86", "1"] and not tab.is_visible("Skip")
   expect saved_day(tab) == elsewhere

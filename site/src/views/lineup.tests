@@ -93,7 +93,7 @@ test "the form has the present names but not the day's number, and ignores names
 
 test "a tab that has fallen behind catches up, keeps what was typed, and then asks" {
   tab = open_day(10)
-  tab.store(:local, "journal", json.encode(day_of(5, [:stay])), is_heard: false)
+  tab.store(:unsent, "journal", json.encode(day_of(5, [:stay])), is_heard: false)
   start(tab, ["Ana", "Ben"], "10")
   expect saved_day(tab) == day_of(5, [:stay])
   tab.click("Start")

@@ -1,4 +1,3 @@
-import json
 import test_tabs { css, open_blank_tab, role, wait }
 import ../app { make_move, open_day, open_saved }
 import ../friends { day_of }
@@ -61,10 +60,7 @@ test "starting over asks first until the day's ending has been shown" {
 
   // The ride ends at its first check, which the player can't know until the bag is opened.
   expect journal.replay().ride.legs.size == 3
-  tab = open_blank_tab()
-  tab.set_frame_rate(2)
-  tab.store(:local, "journal", json.encode(journal))
-  tab.visit("/")
+  tab = open_saved(journal)
   tab.click("Stay put")
   tab.click("Start a new day")
   tab.click("Keep riding")

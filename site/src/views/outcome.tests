@@ -98,12 +98,12 @@ test "a day with friends isn't a best day, and the next one keeps their names" {
   expect journal.replay().haul_of(:you).total() > 20
   _ = journal.steps.pop()
   tab = open_saved(journal)
-  tab.store(:local, "best-haul", "20")
+  tab.store(:unsent, "best-haul", "20")
   take_turn(tab, journal.replay().name_in(journal.replay().turn()), "Open window")
   tab.click("Skip")
   tab.click("Final results")
   expect tab.is_visible("The best day played alone is $20.")
-  expect tab.stored(:local, "best-haul") == "20"
+  expect tab.stored(:unsent, "best-haul") == "20"
   expect not tab.texts(css("dialog")).join(" ").lower_ascii().contains("you")
 
   tab.click("Play another day")
