@@ -1,7 +1,8 @@
 // Links whose day can't be read.
 import test_tabs { role, wait }
 import ./app { make_move, open_day }
-import ./game { smells }
+import ./game { saved_day, smells }
+import ./rules/journal { Journal }
 
 with test_tabs
 
@@ -34,4 +35,22 @@ test "the notice stays through a move, until it's dismissed" {
   tab.click("Dismiss")
   wait(1s)
   expect not tab.is_visible(notice)
+}
+
+// What may be stuck to a number on its way through a message, or may be all that's left of it.
+const debris = [
+  "", ".", ")", ",0", "e1", "%20", "+", "%", "%FF", "%E2%80%8B", "99999999999999999999",
+]
+
+test "a link that has a day either starts just that day, or says that it hasn't" {
+  set_time_limit(120s)
+  tab = open_day(10)
+  around = debris.flat_map(it => ["={it}", "={it}23", "=23{it}"])
+  for rest in around + ["", "=&x=23", "=-"] {
+    tab.visit("/?day=10")
+    tab.visit("/?day{rest}")
+    is_read = rest == "=23"
+    expect (rest, tab.is_visible(notice), tab.address()) == (rest, not is_read, "/")
+    expect saved_day(tab) == Journal { seed: if is_read { 23 } else { 10 } }
+  }
 }
