@@ -43,6 +43,9 @@ day's deals, and asks first if that would give up the moves of an unfinished day
 played alone counts as a best day. Saves and links name no version of the rules, so old ones have to
 keep their days.
 
+If a link's day is blank, isn't a whole number or is too large to be a day's, the page says that it
+couldn't be read, until that's dismissed. The day is left as it was, and the link leaves the address.
+
 A move or a best day that's five seconds old survives a crash of the browser, and is back a moment
 after the page opens. These can still be lost:
 
@@ -200,5 +203,5 @@ how the browser plays them.
 | art/ | scene.stet and film.stet work out each frame as plain values, and music.stet its tunes. The others paint it. |
 | views/, words.stet | The markup round the canvas, and its sentences. |
 
-The page uses Stet's look, icons, dialog, tooltips and shortcuts. It leaves out extra/data_table,
+The page uses Stet's look, icons, dialog, toasts, tooltips and shortcuts. It leaves out extra/data_table,
 since the standings are a ranked list of five names, with nothing to sort, search or select.

@@ -48,6 +48,11 @@ aside { display: grid; align-self: start; gap: 10px; padding-bottom: 16px }
 
 button[aria-disabled="true"] { opacity: 0.5; cursor: default }
 
+/* A notice can stay for as long as the player likes, so it lies over the title and not the game. */
+.toasts { --toasts-inset: 2px auto auto 4px; width: max-content; max-width: calc(100% - 8px) }
+.toast { margin: 0; padding: 0 0 0 10px; border-radius: 6px; background: var(--gold); color: #2b2118; font-size: 0.8rem; line-height: 1.15 }
+.toast button { width: 40px; height: 32px; min-height: 0; margin: 0; color: inherit }
+
 @media (width < 1000px) {
   .page {
     --bus-height: calc(var(--height) - 410px);

@@ -1,4 +1,5 @@
 import widgets/dialog
+import widgets/toasts
 import widgets/tooltips
 import ./game
 import ./keys
@@ -29,6 +30,7 @@ view Page() {
     </aside>
     <Shield/>
     <dialog.ConfirmDialog/>
+    <toasts.ToastList/>
     <tooltips.Tooltips/>
   </div>
 }

@@ -3,11 +3,13 @@
 import router
 import storage
 import widgets/dialog
+import widgets/toasts
 import ./art/film { Act }
 import ./rules/journal { Journal, Step }
 import ./rules/passengers { Passenger }
 import ./rules/players { Players }
 import ./rules/swaps { Move }
+import ./words
 
 const seed_count = 1_000_000
 
@@ -72,9 +74,12 @@ pub live standings = if @is_ride_over { @day.standings() } else { @day.standings
 task open_first_day {
   await crash_recovery()
   _ = change_to(@journal)
-  seed = router.query("day")?.to_int() else return
-  if @has_nothing_to_lose or await agrees_to_give_up("Start the day in this link?") {
-    _ = change_to(Journal { seed })
+  linked = router.query("day") else return
+  match linked.to_int() {
+    some(seed) => if @has_nothing_to_lose or await agrees_to_give_up("Start the day in this link?") {
+      _ = change_to(Journal { seed })
+    }
+    none => toasts.show(words.unread_link, kind: :warning, duration: 0s)
   }
 
   router.replace("/")

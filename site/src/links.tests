@@ -1,8 +1,10 @@
 // Links whose day can't be read.
-import test_tabs { role, wait }
+import test_tabs { BoundingBox, css, role, wait }
 import ./app { make_move, open_day }
 import ./game { saved_day, smells }
 import ./rules/journal { Journal }
+import ./views/controls { is_inside }
+import ./windows { open_with_touch, out_of_view, small_windows }
 
 with test_tabs
 
@@ -52,5 +54,18 @@ test "a link that has a day either starts just that day, or says that it hasn't"
     is_read = rest == "=23"
     expect (rest, tab.is_visible(notice), tab.address()) == (rest, not is_read, "/")
     expect saved_day(tab) == Journal { seed: if is_read { 23 } else { 10 } }
+  }
+}
+
+test "the notice is in view, and covers neither the bus nor a move" {
+  set_time_limit(120s)
+  tab = open_with_touch(Journal { seed: 10 })
+  tab.visit("/?day=23.")
+  wait(1s)
+  for size in small_windows + [(390, 844), (844, 390), (1280, 800)] {
+    tab.resize(size.0, size.1)
+    toast = tab.bounding_box(css(".toast"))
+    expect is_inside(toast, BoundingBox { x: 0.0, y: 0.0, width: F64(size.0), height: F64(size.1) })
+    expect not toast.overlaps(tab.bounding_box(css("main"))) and out_of_view(tab, size) == []
   }
 }

@@ -177,6 +177,8 @@ pub fn belongings(haul: Haul) -> Text {
   }
 }
 
+pub const unread_link = "That link's day number couldn't be read, so this isn't the linked day."
+
 // Why a day wasn't started.
 pub table reason(refusal: Refusal) -> Text {
   :bad_name(_, :blank)        => "A name can’t be blank."
