@@ -18,6 +18,23 @@ test refusal_of {
   ["Ana", "Ben", "Cy", "Tan"]       => :bad_name(3, :rival(:tan))
 }
 
+test "extra spaces and unseen characters don't make a new name" {
+  expect refusal_of(["Ana", "Mr  Tan"]) == Refusal.bad_name(1, :rival(:tan))
+  expect refusal_of(["Ana", "Mr\u{a0}Tan"]) == Refusal.bad_name(1, :rival(:tan))
+  expect refusal_of(["Ana", "A\u{200b}na"]) == Refusal.bad_name(1, :taken)
+  expect refusal_of(["Jo Li", "Jo  Li"]) == Refusal.bad_name(1, :taken)
+  for unseen in ["\u{200b}", "\u{3164}"] {
+    expect refusal_of(["Ana", unseen]) == Refusal.bad_name(1, :blank)
+    expect refusal_of(["Ana", unseen.repeat(11)]) == Refusal.bad_name(1, :blank)
+  }
+}
+
+test "names that only look alike are allowed, and are kept as they were typed" {
+  for (first, second) in [("Jo Li", "JoLi"), ("Işık", "IŞIK"), ("Ana", "👨\u{200d}👩\u{200d}👧")] {
+    expect players_named([first, second]).names == [first, second]
+  }
+}
+
 test "a name is trimmed, and then may have ten characters of any kind" {
   expect players_named(["  Bartholome ", "b"]).names == ["Bartholome", "b"]
   for character in ["é", "e\u{301}", "榴", "👩‍👩‍👧"] {

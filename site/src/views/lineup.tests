@@ -42,6 +42,11 @@ test "a bad name or number is refused with its reason, and nothing changes" {
     ("you", "", "“You” can’t be a name, since it means whoever’s turn it is."),
     ("Siti", "", "That name is taken, since Siti is still aboard."),
     ("raj", "", "That name is taken, since Uncle Raj is still aboard."),
+    ("Mr  Tan", "", "That name is taken, since Mr Tan is still aboard."),
+    ("Mr\u{a0}Tan", "", "That name is taken, since Mr Tan is still aboard."),
+    ("A\u{200b}na", "", "Another player has that name."),
+    ("\u{200b}", "", "A name can’t be blank."),
+    ("\u{3164}", "", "A name can’t be blank."),
     ("Ben", "ten", "A day number has to be a whole number, such as 10."),
   ] {
     fill_in(tab, ["Ana", name], day_number)
