@@ -65,6 +65,49 @@ test "whatever is accepted, no two passengers go by the same name" (picks: [Pick
   }
 }
 
+// Every character that's a space, and every one that Unicode ignores by default.
+const characters = List.filled_by(0xe1000, code => Char.of(code)).filter_map(it => it)
+const spaces = characters.filter(it => it.is_space())
+const ignorables = characters.filter(it => unicode.is_default_ignorable(it))
+
+// A character that's slipped in before one of a name's own, or at its end.
+data Padding { place: u8, is_space: Bool, pick: u16 }
+
+// A space goes only where the name has one already, or at an end.
+fn disguised(name: Str, paddings: [Padding]) -> Text {
+  var parts: List<Text> = ["", ""]
+  for character in name.chars { parts.insert(parts.size - 1, "{character}") }
+  gaps = List.filled_by(parts.size, at => at).filter(at => parts[at].is_blank())
+  for padding in paddings {
+    (place, pick) = (Int(padding.place), Int(padding.pick))
+    if padding.is_space {
+      parts[gaps[place % gaps.size]].push_char(spaces[pick % spaces.size])
+    } else {
+      parts[place % parts.size].push_char(ignorables[pick % ignorables.size])
+    }
+  }
+
+  parts.join("")
+}
+
+test "a name that's padded with spaces and unseen characters fares just as the plain one does" (
+  first: [Padding; 3],
+  second: [Padding; 3],
+) {
+  for name in ["", "you", "MR TAN", "siti", "jo li", "JoLi", "Jo", "e\u{301}", "Ben"] {
+    for other in ["Jo Li", "É"] {
+      expect refusal_of([disguised(other, first), disguised(name, second)])
+        == refusal_of([other, name])
+    }
+  }
+}
+
+test "no space or ignorable character is a name by itself" {
+  for character in spaces + ignorables {
+    expect refusal_of(["Ana", "{character}"]) == Refusal.bad_name(1, :blank)
+  }
+}
+
 test "a day number is a whole number, as in a link, or is left blank" {
   expect day_number("") is none and day_number("  ") is none
   expect day_number(" 10 ") == 10 and day_number("0") == 0 and day_number("-3") == -3
