@@ -81,6 +81,10 @@ high. The news may need scrolling, in its own box, unless the window is at least
 - **A name** has 1 to 10 characters once it's trimmed, where an accented letter or an emoji is one.
   Ignoring case, it can't be "You", another player's name, or the full or short name of a rival who's
   still aboard. A bad name or number is refused with its reason, and nothing changes.
+- **Names are compared** without the characters that Unicode ignores by default, such as a zero-width
+  space, and any run of spaces, of any kind, counts as one. A name that has nothing else is blank.
+  Letters that merely look alike, as in "Işık" and "IŞIK", are allowed. A name is kept as it was typed,
+  apart from its ends, and a saved day opens even if its names would now be refused.
 - **Players choose one at a time,** from the front. Each turn is behind a cover, where no move can be
   made. Once it's uncovered, the player sees what a lone player in that seat would, and makes one
   move. The moves take effect together after the last one. Neither a double click nor a held key

@@ -28,7 +28,7 @@ pub fn players_named(typed: [Text]) -> Players {
 // Of two names that are the same, it's the later one that's at fault.
 fn flaw_in(players: Players, player: Int) -> Flaw? {
   name = players.names[player]
-  if name.is_empty() { return :blank }
+  if key_of(name).is_empty() { return :blank }
   if unicode.grapheme_count(name) > longest_name { return :too_long }
   if is_same(name, Passenger.you.label) { return :you }
   if players.names[..player].any(other => is_same(name, other)) { return :taken }
@@ -37,7 +37,14 @@ fn flaw_in(players: Players, player: Int) -> Flaw? {
   :rival(rival)
 }
 
-fn is_same(a: Str, b: Str) -> Bool { unicode.name_key(a) == unicode.name_key(b) }
+fn is_same(a: Str, b: Str) -> Bool { key_of(a) == key_of(b) }
+
+// A name as it's compared. The unseen characters go first, since one can stand between two spaces,
+// or between a letter and its accent.
+fn key_of(name: Str) -> Text {
+  seen = unicode.split_where(name, unicode.is_default_ignorable).join("")
+  unicode.name_key(unicode.words(seen).join(" "))
+}
 
 // This is none if the field was left blank.
 pub fn day_number(typed: Str) -> Int? {
