@@ -10,14 +10,6 @@ pass one device round.
 
 It's written in Stet, whose pages are experimental. It has only been tried in Chromium.
 
-## Open questions
-
-The spec and the ticket don't settle this.
-
-- **Should a drive that's watched again in a friend's uncovered turn sound as it would to a lone
-  player?** It doesn't, and sounds as it did to the group. The whole room can hear it, and a lone
-  player's rustle would tell them of a swap in a tunnel.
-
 ## How to play
 
 A day is five rides of up to six stops, and the biggest haul wins. At each stop, everyone moves at
@@ -65,7 +57,7 @@ high. The news may need scrolling, in its own box, unless the window is at least
   and hauls go back with it, and it has sound unless the game is muted. It's there at every stop after
   boarding, under a cover too, and at a ride's ending, but not during a deal, a drive or a search.
 - **It shows what was shown the first time.** In a friend's uncovered turn, though, it shows what a lone
-  player in that seat would have seen. Its sound is still the group's.
+  player in that seat would have seen. Its sound is still the group's, since the whole room can hear it.
 - **No move can be made while it plays.** Skip or Escape ends it early. The page then comes back to the
   same stop, cover or uncovered turn, or shows the ending as it did the first time, with any fanfare.
 - **It never changes the day,** the hauls, the best day or the save, however often it's watched. A
@@ -178,8 +170,9 @@ the whole day, so three things are only tested:
   friends, and on one pair that differs in what a search finds.
 
 Nothing is hidden from a player who reads the save, which has the seed and every move, or who knows
-the day's number and plays it elsewhere. Nor can the page tell who pressed "I'm Ana", or move a mouse
-pointer from where the last player left it.
+the day's number and plays it elsewhere. Nor can the page tell who pressed "I'm Ana", so a peek behind
+another's cover leaves no trace. A mouse pointer stays where the last player clicked, which can give
+their move away.
 
 ### What's only tested
 
@@ -188,8 +181,12 @@ pointer from where the last player left it.
 - That the deals, tunnels and gusts are the same for any number of players.
 - Which names and day numbers are refused, and that a day with friends is never a best day.
 - When "Watch again" is offered, what it shows, and that the day goes on as it would have.
-- Saving, links and two tabs, the keys, double clicks, the phone layouts, and what the page says and
+- Saving, links and two tabs, the keys, double clicks, late taps on Skip, and what the page says and
   draws. Page tests read back the gauges, the hauls, the chart and a few of the canvas's pixels.
+- What's in view. That's measured in a few hundred windows, with names as wide as ten emoji, at the
+  browser's usual size of text. The phones are emulated, and their fonts will differ a little.
+- That moves and a best day survive a crash. test/crash.py kills a real Chromium, but nothing cuts the
+  power.
 - That the page's JavaScript does what the source says. Stet 56 miscompiles one kind of comparison
   (see `evidence` in rules/rivals.stet), so page tests replay twenty days beside the native rules.
   `stet test --js` runs the other tests as JavaScript, and isn't part of the gate.
