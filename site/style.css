@@ -42,6 +42,9 @@ main {
   outline: none;
 }
 
+/* If the player is down at the chart when a button takes the focus, the page comes all the way up. */
+main > .panel button { scroll-margin-top: 200dvh }
+
 aside { display: grid; align-self: start; gap: 10px; padding-bottom: 16px }
 .panel { padding: 10px 14px; border: 1px solid var(--edge); border-radius: 16px; background: var(--panel) }
 .panel > h2 { font-size: 1rem; font-weight: 800 }

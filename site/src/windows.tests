@@ -200,3 +200,16 @@ test "news that was scrolled in one turn is back at its top on the next cover" {
   tab.press("s")
   expect tab.bounding_box(css(".cover h2")).y == tab.bounding_box(css("#news")).y
 }
+
+test "a cover or an ending that pulls the page up from the chart brings the bus back too" {
+  set_time_limit(120s)
+  tab = open_saved(day_of(5, List.filled(each(5, 15), Move.stay)))
+  for size in small_windows[..4] {
+    tab.resize(size.0, size.1)
+    tab.press("r")
+    tab.scroll_by(css(".stage"), 0.0, 600.0)
+    expect becomes_true(1s, () => tab.bounding_box(css(".stage")).y < -300.0)
+    tab.press("escape")
+    expect out_of_view(tab, size) == []
+  }
+}
