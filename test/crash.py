@@ -17,13 +17,12 @@ import threading
 import time
 
 CHROMIUM = os.environ.get("CHROME_PATH") or os.environ.get("CHROME") or shutil.which("chromium")
-URL = os.environ["URL"]
 PATIENCE = 30
 
 
 class Browser:
-    def __init__(self, profile):
-        self.profile = profile
+    def __init__(self, origin, profile):
+        self.origin, self.profile = origin, profile
         self.start()
 
     def start(self):
@@ -69,7 +68,7 @@ class Browser:
         return value
 
     def visit(self, address):
-        self.call("Page.navigate", url=URL + address)
+        self.call("Page.navigate", url=self.origin + address)
         self.wait_for("document.querySelector('.plate') != null")
 
     def press(self, *labels):
@@ -156,11 +155,11 @@ def main():
         return
 
     site = functools.partial(Quiet, directory=os.environ["SITE"])
-    server = http.server.ThreadingHTTPServer(("127.0.0.1", int(os.environ["PORT"])), site)
+    server = http.server.ThreadingHTTPServer(("127.0.0.1", 0), site)
     threading.Thread(target=server.serve_forever, daemon=True).start()
     for test in [moves_survive, a_best_day_survives, a_link_asks_before_giving_up_the_moves_that_came_back]:
         with tempfile.TemporaryDirectory(ignore_cleanup_errors=True) as profile:
-            browser = Browser(profile)
+            browser = Browser(f"http://127.0.0.1:{server.server_port}", profile)
             try:
                 test(browser)
             finally:
