@@ -76,7 +76,8 @@ task open_first_day {
   _ = change_to(@journal)
   linked = router.query("day") else return
   match linked.to_int() {
-    some(seed) => if @has_nothing_to_lose or await agrees_to_give_up("Start the day in this link?") {
+    some(seed) => if @has_nothing_to_lose
+        or await agrees_to_give_up("Start the day in this link?") {
       _ = change_to(Journal { seed })
     }
     none => toasts.show(words.unread_link, kind: :warning, duration: 0s)
