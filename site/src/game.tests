@@ -220,7 +220,7 @@ test "a poorer day doesn't replace the best one" {
   set_time_limit(120s)
   tab = open_day(10)
   tab.store(:unsent, "best-haul", "70")
-  finish_day(tab)
+  finish_day(tab, "Open window")
   tab.click("Final results")
   expect tab.is_visible("Your best day so far is $70.")
 }
@@ -229,7 +229,7 @@ test "a poorer day doesn't replace the best one" {
 test "whatever is played, nothing but the mute button is saved where a crash can lose it" {
   set_time_limit(120s)
   tab = open_day(10)
-  finish_day(tab)
+  finish_day(tab, "Open window")
   tab.click("Mute")
   tab.run_random_steps(30)
   expect tab.stored_keys(:local) == ["muted"]
@@ -252,9 +252,29 @@ test "a day and a best day from before saves outlasted a crash still open, whate
   // This day alone is a poorer one.
   tab.visit("/?day=10")
   tab.click("New day")
-  finish_day(tab)
+  finish_day(tab, "Open window")
   tab.reload()
   tab.click("Final results")
   expect tab.texts(css("dialog .mine b")) != ["$31"]
   expect tab.is_visible("Your best day so far is $31.")
+}
+
+test "a first visit's day is kept through a reload, even with no move made" {
+  tab = open_blank_tab()
+  tab.set_frame_rate(2)
+  tab.visit("/")
+  before = (saved_day(tab), tab.screen())
+  tab.reload()
+  expect (saved_day(tab), tab.screen()) == before
+}
+
+test "a day from before saves outlasted a crash is taken over just once" {
+  tab = open_blank_tab()
+  tab.set_frame_rate(2)
+  tab.store(:local, "journal", `{"seed":10,"steps":[{"play":"stay"}]}`)
+  tab.visit("/")
+  expect smells(tab) == ["0", "66", "84", "18", "0"]
+  tab.store(:local, "journal", `{"seed":23,"steps":[]}`)
+  tab.reload()
+  expect smells(tab) == ["0", "66", "84", "18", "0"]
 }

@@ -1,14 +1,49 @@
-// Links whose day can't be read.
+// Links that name a day.
 import test_tabs { BoundingBox, css, role, wait }
 import ./app { make_move, open_day }
 import ./game { saved_day, smells }
 import ./rules/journal { Journal }
 import ./views/controls { is_inside }
+import ./views/outcome { board_next, finish_ride }
 import ./windows { open_with_touch, out_of_view, small_windows }
 
 with test_tabs
 
 const notice = "That link's day number couldn't be read, so this isn't the linked day."
+
+test "a link's day can be negative, and the tips stop after two moves" {
+  tab = open_day(-5)
+  expect not tab.is_visible(notice)
+  expect tab.texts(css(".news p")) == [
+    "You board with the bananas ($2).",
+    "Follow your nose, and swap with someone who smells.",
+    "Tunnel ahead: swaps won’t be seen. Bag check in 3 stops.",
+  ]
+
+  make_move(tab, "Stay put")
+  expect tab.texts(css(".tip")) == ["The smell shows where the durian was before the last swaps."]
+  make_move(tab, "Stay put")
+  expect tab.count(css(".tip")) == 0
+}
+
+test "a link with other parts starts its day, where staying put gets the player caught five times" {
+  set_time_limit(120s)
+  tab = open_day(10)
+  tab.visit("/?from=chat&day=23")
+  expect not tab.is_visible(notice) and tab.address() == "/"
+  expect tab.texts(css(".news p")).first() == "You board with the durian ($15)."
+
+  finish_ride(tab, "Stay put")
+  expect tab.is_visible("That costs $4 of other shopping.") and tab.is_visible("a swap you missed")
+  for _ in 0..4 {
+    board_next(tab)
+    finish_ride(tab, "Stay put")
+    expect tab.texts(css("#outcome :is(h2, p)"))
+      == ["You were caught with the durian!", "There was no other shopping to lose."]
+  }
+
+  expect tab.is_visible("Final results")
+}
 
 test "a damaged link says so, asks nothing and leaves the day alone" {
   set_time_limit(120s)

@@ -2,7 +2,7 @@ import json
 import test_tabs { BrowserTab, css, role, wait }
 import ../app { make_move, open_day, open_saved }
 import ../friends { cover, day_of, five }
-import ../game { saved_day }
+import ../game { saved_day, smells }
 import ../rules/journal { Journal }
 import ./masthead { before_the_last_move }
 
@@ -104,4 +104,27 @@ test "a tab that has fallen behind catches up, keeps what was typed, and then as
   tab.click("Start")
   tab.click("New day")
   expect saved_day(tab) == day_of(2, [])
+}
+
+test "before any move, starting over asks first, but starting from the form doesn't" {
+  tab = open_day(10)
+  tab.click("Start a new day")
+  expect tab.is_visible("Start a new day?")
+  tab.click("Keep riding")
+  expect smells(tab) == ["0", "0", "48", "48", "0"]
+
+  start(tab, [], "23")
+  expect not tab.is_visible(role(:dialog))
+  expect smells(tab) == ["0", "48", "48", "0", "0"]
+}
+
+test "Cancel asks nothing, leaves the day alone and forgets what was typed" {
+  tab = open_day(10)
+  make_move(tab, "Stay put")
+  tab.click("Players")
+  fill_in(tab, ["Ana", "Ben"], "")
+  tab.click("Cancel")
+  expect not tab.is_visible(role(:dialog)) and smells(tab) == ["0", "66", "84", "18", "0"]
+  tab.click("Players")
+  expect tab.value("How many players") == "1"
 }

@@ -48,22 +48,28 @@ test "the next ride moves everyone back a seat, and a double click makes no move
   expect totals(tab) == ["$9", "$7", "$6", "$5", "$0"]
 }
 
-// Opens the window at every stop.
-pub fn finish_day(tab: BrowserTab) {
+pub fn board_next(tab: BrowserTab) {
+  tab.click("Next ride")
+  wait(1300ms)
+}
+
+// Makes the same move at every stop.
+pub fn finish_ride(tab: BrowserTab, label: Str) {
+  while not tab.is_visible(css(".outcome")) { make_move(tab, label) }
+}
+
+pub fn finish_day(tab: BrowserTab, label: Str) {
+  finish_ride(tab, label)
   while not tab.is_visible("Final results") {
-    if tab.is_visible("Next ride") {
-      tab.click("Next ride")
-      wait(1300ms)
-    } else {
-      make_move(tab, "Open window")
-    }
+    board_next(tab)
+    finish_ride(tab, label)
   }
 }
 
 test "five rides lead to the results, and then to a new day" {
   set_time_limit(120s)
   tab = open_day(10)
-  finish_day(tab)
+  finish_day(tab, "Open window")
   expect tab.is_visible("Ride 5 of 5")
 
   // A second press of Enter mustn't throw the results away.
@@ -78,6 +84,28 @@ test "five rides lead to the results, and then to a new day" {
   tab.click("Play another day")
   expect tab.is_visible("Ride 1 of 5") and not tab.is_visible(role(:dialog))
   expect totals(tab) == ["$4", "$4", "$4", "$4", "$4"]
+}
+
+test "the results name the winner, and say what each haul is made of" {
+  set_time_limit(120s)
+  tab = open_day(10)
+  finish_day(tab, "Stay put")
+  tab.click("Final results")
+  expect tab.texts(css("dialog h2")) == ["Uncle Raj wins the day"]
+  expect tab.texts(css("dialog li:first-child small")) == ["$14 of shopping + 2 durians"]
+  expect tab.texts(css("dialog :is(.who, b)"))
+    == ["Uncle Raj", "$44", "Mr Tan", "$20", "Auntie Mei", "$19", "Siti", "$10", "You", "$2"]
+}
+
+test "two who tie share the day and first place, and the next is third" {
+  set_time_limit(120s)
+  tab = open_day(12)
+  finish_day(tab, "Stay put")
+  tab.click("Final results")
+  expect tab.texts(css("dialog h2")) == ["Uncle Raj and Siti share the day"]
+  expect tab.texts(css("dialog .place")) == ["1", "1", "3", "4", "5"]
+  expect tab.texts(css("dialog :is(.who, b)"))
+    == ["Uncle Raj", "$21", "Siti", "$21", "Auntie Mei", "$15", "Mr Tan", "$14", "You", "$2"]
 }
 
 test "friends are all shown the ride's true chart, and nothing there says you" {
