@@ -1,42 +1,12 @@
-import json
 import test_tabs { BoundingBox, BrowserTab, TestColor, css, open_blank_tab, wait }
 import ./rules/day { Day }
 import ./rules/journal { Journal }
 import ./rules/seats { seats }
 import ./rules/swaps { Move }
+import ./testing/steps { board_next, make_move, open_day, open_saved }
 import ./words
 
 with test_tabs
-
-// On day 10, the player boards with the durian in the middle seat, and its first whiff blows toward
-// the back. The second and fourth legs are in tunnels.
-pub fn open_day(seed: Int) -> BrowserTab {
-  tab = open_blank_tab()
-  tab.set_frame_rate(2)
-  tab.visit("/")
-  tab.store(:unsent, "journal", none)
-  tab.visit("/?day={seed}")
-  tab
-}
-
-pub fn open_saved(journal: Journal) -> BrowserTab {
-  tab = open_blank_tab()
-  load(tab, journal)
-  tab
-}
-
-// A test can store in this area only once the page is open.
-pub fn load(tab: BrowserTab, journal: Journal) {
-  tab.set_frame_rate(2)
-  tab.visit("/")
-  tab.store(:unsent, "journal", json.encode(journal))
-  tab.reload()
-}
-
-pub fn make_move(tab: BrowserTab, label: Str) {
-  tab.click(label)
-  tab.click("Skip")
-}
 
 test "the first screen shows the player's bag, the first whiff and what's ahead" {
   tab = open_day(10)
@@ -194,8 +164,7 @@ test "all day, the gauges, the player's bag, the news and the hauls are the ride
   while not day.is_over() {
     if not day.is_riding() {
       day.board_next()
-      tab.click("Next ride")
-      wait(1300ms)
+      board_next(tab)
     }
 
     me = day.seat_of(:you)

@@ -1,7 +1,6 @@
-// Friends who pass one device round. "The five" sit as Di, Ed, Ana, Ben and Cy on day 10.
-import json
+// Friends who pass one device round.
 import test_tabs { BoundingBox, BrowserTab, TestColor, css, open_tab, wait }
-import ./app { appearance, open_saved }
+import ./app { appearance }
 import ./art/film
 import ./art/music
 import ./game { saved_day, smells }
@@ -9,23 +8,14 @@ import ./rules/journal { Journal, Step }
 import ./rules/players { party }
 import ./rules/seats { seats }
 import ./rules/swaps { Move, Moves }
+import ./testing/days { day_of, five, heist }
+import ./testing/steps { open_saved, store_day, take_turn }
 import ./views/stage { cards_face_up, click_at }
 import ./words
 
 with test_tabs
 
-pub const five: List<Text> = ["Di", "Ed", "Ana", "Ben", "Cy"]
-
-pub fn day_of(count: Int, moves: [Move]) -> Journal {
-  Journal { seed: 10, players: party(count), steps: moves.map(move => Step.play(move)) }
-}
-
 pub fn cover(tab: BrowserTab) -> List<Text> { tab.texts(css(".cover h2")) }
-
-pub fn take_turn(tab: BrowserTab, name: Str, label: Str) {
-  tab.click("I'm {name}")
-  tab.click(label)
-}
 
 fn suspicions(tab: BrowserTab) -> List<Text> { tab.texts(css(".suspicion b")) }
 
@@ -85,16 +75,6 @@ test "five who stay put get Ana caught, and the next ride starts with Cy" {
   wait(1300ms)
   expect cover(tab) == ["Pass to Cy"]
 }
-
-// Ana plants the durian on Di in the first tunnel, and Di airs her seat just enough.
-pub const heist: [Moves; 6] = [
-  [:stay; 5],
-  [:window, :stay, :swap(0), :stay, :stay],
-  [:window, :stay, :stay, :stay, :stay],
-  [:stay; 5],
-  [:stay; 5],
-  [:window, :stay, :stay, :stay, :stay],
-]
 
 table key_of(move: Move) -> Text {
   :stay        => "s"
@@ -173,11 +153,11 @@ test "a turn is uncovered in one tab only, and is played once if both have it op
 test "a tab that slept through a turn neither plays it again nor uncovers the next" {
   tab = open_saved(day_of(5, []))
   tab.click("I'm Di")
-  tab.store(:unsent, "journal", json.encode(day_of(5, [:window])), is_heard: false)
+  store_day(tab, day_of(5, [:window]), is_heard: false)
   tab.click("Stay put")
   expect cover(tab) == ["Pass to Ed"] and saved_day(tab) == day_of(5, [:window])
 
-  tab.store(:unsent, "journal", json.encode(day_of(5, [:window, :stay])), is_heard: false)
+  store_day(tab, day_of(5, [:window, :stay]), is_heard: false)
   tab.click("I'm Ed")
   expect cover(tab) == ["Pass to Ana"]
 }
@@ -299,7 +279,7 @@ test "the page plays out a saved day with friends just as the rules do here" {
       save.steps.push(if save.replay().is_riding() { :play(moves[step % 7]) } else { :board_next })
     }
 
-    tab.store(:unsent, "journal", json.encode(save))
+    store_day(tab, save)
     wait(100ms)
     day = save.replay()
     expect suspicions(tab) == day.ride.latest().suspicion.map(level => "{level}")

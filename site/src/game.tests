@@ -1,8 +1,8 @@
 import json
 import test_tabs { BrowserTab, css, open_blank_tab, open_tab, role, wait }
-import ./app { make_move, open_day, open_saved }
 import ./rules/journal { Journal, Step }
-import ./views/outcome { finish_day }
+import ./testing/days { Progress, played }
+import ./testing/steps { finish_day, make_move, new_tab, open_day, open_saved, store_day }
 
 with test_tabs
 
@@ -28,7 +28,7 @@ test "a second tab follows the first, even in the middle of its own leg" {
 test "a tab that slept through another's moves doesn't undo them" {
   tab = open_day(10)
   elsewhere = played(10, :between_rides)
-  tab.store(:unsent, "journal", json.encode(elsewhere), is_heard: false)
+  store_day(tab, elsewhere, is_heard: false)
   tab.click("Open window")
   expect saved_day(tab) == elsewhere and tab.is_visible("You were caught with the durian!")
 }
@@ -36,7 +36,7 @@ test "a tab that slept through another's moves doesn't undo them" {
 test "a deal that another tab cut short doesn't give away the next leg's ending" {
   tab = open_saved(played(10, :between_rides))
   tab.click("Next ride")
-  tab.store(:unsent, "journal", json.encode(played(10, :mid_ride)))
+  store_day(tab, played(10, :mid_ride))
   wait(100ms)
   tab.click("Stay put")
   wait(2s)
@@ -51,25 +51,6 @@ test "opening a day's link again asks before it throws the moves away" {
   tab.click("Keep riding")
   tab.reload()
   expect smells(tab) == ["0", "66", "84", "18", "0"] and not tab.is_visible(role(:dialog))
-}
-
-type Progress = untouched | mid_ride | between_rides | finished
-
-// A day on which the player has stayed put all the way to that point.
-fn played(seed: Int, progress: Progress) -> Journal {
-  var kept = Journal { seed }
-  loop {
-    replayed = kept.replay()
-    has_arrived = match progress {
-      :untouched => true
-      :mid_ride => replayed.ride.legs.size == 3
-      :between_rides => not replayed.is_riding()
-      :finished => replayed.is_over()
-    }
-
-    if has_arrived { return kept }
-    kept.steps.push(if replayed.is_riding() { :play(:stay) } else { :board_next })
-  }
 }
 
 pub fn saved_day(tab: BrowserTab) -> Journal {
@@ -102,7 +83,7 @@ test "however the page is opened, an unfinished day is given up only for a yes" 
     is_asked = link is not none and progress is :mid_ride | :between_rides
     for answer in Answer.all {
       if not is_asked and answer != :yes { continue }
-      tab.store(:unsent, "journal", json.encode(before))
+      store_day(tab, before)
       tab.visit(if link is some(linked) { "/?day={linked}" } else { "/" })
       expect tab.is_visible(role(:dialog)) == is_asked
       if is_asked { give(tab, answer) }
@@ -141,12 +122,10 @@ test "whatever is done in a tab that has fallen behind, it catches up and overwr
   ] {
     behind = played(10, progress)
     if elsewhere == behind { continue }
-    tab.store(:unsent, "journal", json.encode(behind))
+    store_day(tab, behind)
     tab.reload()
     for index, button in buttons {
-      if index == buttons.size - 1 {
-        tab.store(:unsent, "journal", json.encode(elsewhere), is_heard: false)
-      }
+      if index == buttons.size - 1 { store_day(tab, elsewhere, is_heard: false) }
 
       tab.click(button)
     }
@@ -161,11 +140,11 @@ test "whatever was interrupted before it, a leg is acted out in full before its 
   (progress, buttons) = changes[each(0..changes.size)]
   tab = open_day(10)
   for pause in [0ms, 3500ms] {
-    tab.store(:unsent, "journal", json.encode(played(10, progress)))
+    store_day(tab, played(10, progress))
     tab.reload()
     for button in buttons { tab.click(button) }
     wait(pause)
-    tab.store(:unsent, "journal", json.encode(played(10, :mid_ride)))
+    store_day(tab, played(10, :mid_ride))
     wait(100ms)
 
     // The drive and the search each take 3.2 seconds.
@@ -191,7 +170,7 @@ test "the page plays out a saved day just as the rules do here" {
   tab = open_day(0)
   for seed in 0..12 {
     save = Journal { seed, steps: [ride; 5].flat_map(steps => steps) }
-    tab.store(:unsent, "journal", json.encode(save))
+    store_day(tab, save)
     wait(100ms)
     expected = save.replay()
     expect tab.texts(css(".suspicion b"))
@@ -237,8 +216,7 @@ test "whatever is played, nothing but the mute button is saved where a crash can
 
 test "a day and a best day from before saves outlasted a crash still open, whatever the names" {
   set_time_limit(120s)
-  tab = open_blank_tab()
-  tab.set_frame_rate(2)
+  tab = new_tab()
   old_save = `{"seed":10,"steps":[{"play":"window"}],"players":{"names":["Ana","Mr  Tan"]}}`
   tab.store(:local, "journal", old_save)
   tab.store(:local, "best-haul", "31")
@@ -260,8 +238,7 @@ test "a day and a best day from before saves outlasted a crash still open, whate
 }
 
 test "a first visit's day is kept through a reload, even with no move made" {
-  tab = open_blank_tab()
-  tab.set_frame_rate(2)
+  tab = new_tab()
   tab.visit("/")
   before = (saved_day(tab), tab.screen())
   tab.reload()
@@ -269,8 +246,7 @@ test "a first visit's day is kept through a reload, even with no move made" {
 }
 
 test "a day from before saves outlasted a crash is taken over just once" {
-  tab = open_blank_tab()
-  tab.set_frame_rate(2)
+  tab = new_tab()
   tab.store(:local, "journal", `{"seed":10,"steps":[{"play":"stay"}]}`)
   tab.visit("/")
   expect smells(tab) == ["0", "66", "84", "18", "0"]

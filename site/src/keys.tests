@@ -1,7 +1,8 @@
 import test_tabs { BrowserTab, css, wait }
-import ./app { open_day, open_saved }
-import ./friends { cover, day_of, take_turn }
+import ./friends { cover }
 import ./game { saved_day }
+import ./testing/days { day_of }
+import ./testing/steps { open_day, open_saved, take_turn }
 
 with test_tabs
 

@@ -1,11 +1,10 @@
 // Links that name a day.
 import test_tabs { BoundingBox, css, role, wait }
-import ./app { make_move, open_day }
 import ./game { saved_day, smells }
 import ./rules/journal { Journal }
+import ./testing/steps { board_next, finish_ride, make_move, open_day, open_saved }
 import ./views/controls { is_inside }
-import ./views/outcome { board_next, finish_ride }
-import ./windows { open_with_touch, out_of_view, small_windows }
+import ./windows { out_of_view, small_windows }
 
 with test_tabs
 
@@ -94,7 +93,7 @@ test "a link that has a day either starts just that day, or says that it hasn't"
 
 test "the notice is in view, and covers neither the bus nor a move" {
   set_time_limit(120s)
-  tab = open_with_touch(Journal { seed: 10 })
+  tab = open_saved(Journal { seed: 10 }, has_touch: true)
   tab.visit("/?day=23.")
   wait(1s)
   for size in small_windows + [(390, 844), (844, 390), (1280, 800)] {

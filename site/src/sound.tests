@@ -1,7 +1,7 @@
 import test_tabs { wait }
-import ./app { open_day, open_saved }
 import ./art/music { title }
-import ./friends { day_of, heist }
+import ./testing/days { day_of, heist }
+import ./testing/steps { open_day, open_saved }
 
 data QuietSpeaker {}
 

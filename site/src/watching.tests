@@ -1,19 +1,19 @@
 // Watching the latest drive again.
 import json
 import test_tabs { BoundingBox, BrowserTab, TestColor, css, open_tab, role, wait }
-import ./app { appearance, make_move, open_day, open_saved }
+import ./app { appearance }
 import ./art/film
-import ./friends { Look, cover, day_of, five, heist, look, take_turn }
+import ./friends { Look, cover, look }
 import ./game { saved_day, smells }
 import ./rules/journal { Journal, Step }
 import ./rules/swaps { Move }
-import ./views/masthead { before_the_last_move }
+import ./testing/days { before_the_last_move, day_of, di_swaps, five, heist, one_move, played }
+import ./testing/steps { make_move, open_day, open_saved, store_day, take_turn }
 import ./views/stage { cards_face_up, click_at }
 
 with test_tabs
 
 const held_off = "You held off Mr Tan and Auntie Mei, and still have the durian ($15)."
-pub const one_move = Journal { seed: 10, steps: [:play(:stay)] }
 
 fn hauls(tab: BrowserTab) -> List<Text> { tab.texts(css(".ranking :is(.who, b)")) }
 
@@ -108,7 +108,7 @@ test "a ride whose every drive is watched twice more ends just as it would have"
 
 test "a day stays finished while its last drive is watched again, and the best day stays too" {
   set_time_limit(120s)
-  tab = open_saved(before_the_last_move(1))
+  tab = open_saved(before_the_last_move(played(1, :finished)))
   make_move(tab, "Stay put")
   finished = saved_day(tab)
 
@@ -127,7 +127,7 @@ test "a day stays finished while its last drive is watched again, and the best d
 
 test "watching one drive again doesn't let the next give away that the day is over" {
   set_time_limit(120s)
-  tab = open_saved(before_the_last_move(1))
+  tab = open_saved(before_the_last_move(played(1, :finished)))
   tab.click("Watch again")
   tab.click("Start a new day")
   tab.click("Keep riding")
@@ -152,8 +152,6 @@ test "a cover comes back after the drive, and a move that was made before it is 
   expect smells(tab) == ["0", "24", "104", "86", "6"]
   expect tab.texts(css(".plate:first-child :is(h2, .deed)")) == ["Di", "Opened window"]
 }
-
-pub const di_swaps: [Move; 5] = [:swap(1), :window, :stay, :stay, :stay]
 
 test "in her turn, Di watches her buns go and the leeks turn up, and then moves" {
   set_time_limit(120s)
@@ -277,7 +275,7 @@ test "a reload ends it on the cover, even if the turn was uncovered" {
 test "a tab that slept through a move catches up, in place of playing an old drive" {
   tab = open_saved(one_move)
   elsewhere = Journal { seed: 10, steps: [:play(:stay), :play(:stay)] }
-  tab.store(:unsent, "journal", json.encode(elsewhere), is_heard: false)
+  store_day(tab, elsewhere, is_heard: false)
   tab.click("Watch again")
   expect smells(tab) == ["0", "24", "104", "86", "1"] and not tab.is_visible("Skip")
   expect saved_day(tab) == elsewhere

@@ -1,13 +1,12 @@
 // What's in view, in windows of every size.
 import random
 import test_tabs { BoundingBox, BrowserTab, becomes_true, css, open_blank_tab, wait }
-import ./app { load, open_day, open_saved }
-import ./friends { day_of, five, heist }
 import ./rules/journal { Journal }
 import ./rules/players { Players }
 import ./rules/swaps { Move }
+import ./testing/days { day_of, five, heist, one_move }
+import ./testing/steps { open_day, open_saved }
 import ./views/controls { is_inside }
-import ./watching { one_move }
 
 with test_tabs
 
@@ -167,19 +166,11 @@ fn screens() -> List<(Journal, List<Text>)> {
   ]
 }
 
-// A touch screen has larger buttons, which leave less room.
-pub fn open_with_touch(journal: Journal) -> BrowserTab {
-  tab = open_blank_tab()
-  tab.add_touch_screen()
-  load(tab, journal)
-  tab
-}
-
 test "every screen is in view in any window of at least 320 by 550, or 568 by 270" {
   set_time_limit(300s)
   screen = each(0..8)
   (journal, keys) = screens()[screen]
-  tab = open_with_touch(journal)
+  tab = open_saved(journal, has_touch: true)
   for key in keys { tab.press(key) }
   expect tab.is_visible("Skip") == keys.any(key => key != "enter")
   faults = windows(screen).flat_map(size => {

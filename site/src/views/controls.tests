@@ -1,10 +1,9 @@
 import test_tabs { BoundingBox, BrowserTab, css }
-import ../app { open_day, open_saved }
-import ../friends { day_of, heist }
 import ../rules/journal { Journal }
 import ../rules/players { Players }
 import ../rules/swaps { Move }
-import ../watching { di_swaps, one_move }
+import ../testing/days { day_of, di_swaps, heist, one_move }
+import ../testing/steps { open_day, open_saved }
 import ../windows { small_windows }
 
 with test_tabs

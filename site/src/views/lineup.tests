@@ -1,10 +1,9 @@
-import json
 import test_tabs { BrowserTab, css, role, wait }
-import ../app { make_move, open_day, open_saved }
-import ../friends { cover, day_of, five }
+import ../friends { cover }
 import ../game { saved_day, smells }
 import ../rules/journal { Journal }
-import ./masthead { before_the_last_move }
+import ../testing/days { before_the_last_move, day_of, five, played }
+import ../testing/steps { make_move, open_day, open_saved, store_day }
 
 with test_tabs
 
@@ -75,7 +74,7 @@ test "starting asks before giving up a day, even one that has only one friend's 
 }
 
 test "starting asks until the day's ending has been shown" {
-  tab = open_saved(before_the_last_move(1))
+  tab = open_saved(before_the_last_move(played(1, :finished)))
   tab.click("Stay put")
   start(tab, [], "10")
   tab.click("Keep riding")
@@ -98,7 +97,7 @@ test "the form has the present names but not the day's number, and ignores names
 
 test "a tab that has fallen behind catches up, keeps what was typed, and then asks" {
   tab = open_day(10)
-  tab.store(:unsent, "journal", json.encode(day_of(5, [:stay])), is_heard: false)
+  store_day(tab, day_of(5, [:stay]), is_heard: false)
   start(tab, ["Ana", "Ben"], "10")
   expect saved_day(tab) == day_of(5, [:stay])
   tab.click("Start")

@@ -1,7 +1,6 @@
 import test_tabs { css, open_blank_tab, role, wait }
-import ../app { make_move, open_day, open_saved }
-import ../friends { day_of }
-import ../rules/journal { Journal }
+import ../testing/days { before_the_last_move, day_of, played }
+import ../testing/steps { make_move, open_day, open_saved }
 
 with test_tabs
 
@@ -44,19 +43,8 @@ test "starting over asks first, and works in the middle of a leg" {
   expect tab.count(css(".deed", text: "Just boarded")) == 5
 }
 
-// The player stays put all day, and one more move will end it.
-pub fn before_the_last_move(seed: Int) -> Journal {
-  var journal = Journal { seed }
-  while not journal.replay().is_over() {
-    journal.steps.push(if journal.replay().is_riding() { :play(:stay) } else { :board_next })
-  }
-
-  _ = journal.steps.pop()
-  journal
-}
-
 test "starting over asks first until the day's ending has been shown" {
-  journal = before_the_last_move(1)
+  journal = before_the_last_move(played(1, :finished))
 
   // The ride ends at its first check, which the player can't know until the bag is opened.
   expect journal.replay().ride.legs.size == 3

@@ -1,9 +1,9 @@
 import test_tabs { BrowserTab, css, role, wait }
-import ../app { make_move, open_day, open_saved }
-import ../friends { cover, day_of, heist, take_turn }
+import ../friends { cover }
 import ../game { saved_day }
-import ../rules/journal { Journal }
 import ../rules/players { party }
+import ../testing/days { before_the_last_move, day_of, heist, played }
+import ../testing/steps { finish_day, make_move, open_day, open_saved, take_turn }
 
 with test_tabs
 
@@ -46,24 +46,6 @@ test "the next ride moves everyone back a seat, and a double click makes no move
   expect tab.is_visible("Ride 2 of 5") and tab.count(css(".deed", text: "Just boarded")) == 5
   expect tab.texts(css(".plate h2")) == ["Uncle Raj", "Siti", "Mr Tan", "You", "Auntie Mei"]
   expect totals(tab) == ["$9", "$7", "$6", "$5", "$0"]
-}
-
-pub fn board_next(tab: BrowserTab) {
-  tab.click("Next ride")
-  wait(1300ms)
-}
-
-// Makes the same move at every stop.
-pub fn finish_ride(tab: BrowserTab, label: Str) {
-  while not tab.is_visible(css(".outcome")) { make_move(tab, label) }
-}
-
-pub fn finish_day(tab: BrowserTab, label: Str) {
-  finish_ride(tab, label)
-  while not tab.is_visible("Final results") {
-    board_next(tab)
-    finish_ride(tab, label)
-  }
 }
 
 test "five rides lead to the results, and then to a new day" {
@@ -118,13 +100,9 @@ test "friends are all shown the ride's true chart, and nothing there says you" {
 
 test "a day with friends isn't a best day, and the next one keeps their names" {
   set_time_limit(120s)
-  var journal = Journal { seed: 21, players: party(2) }
-  while not journal.replay().is_over() {
-    journal.steps.push(if journal.replay().is_riding() { :play(:window) } else { :board_next })
-  }
-
-  expect journal.replay().haul_of(:you).total() > 20
-  _ = journal.steps.pop()
+  finished = played(21, :finished, move: :window, player_count: 2)
+  expect finished.replay().haul_of(:you).total() > 20
+  journal = before_the_last_move(finished)
   tab = open_saved(journal)
   tab.store(:unsent, "best-haul", "20")
   take_turn(tab, journal.replay().name_in(journal.replay().turn()), "Open window")

@@ -1,10 +1,9 @@
 import test_tabs { BoundingBox, BrowserTab, css, wait }
-import ../app { open_day }
-import ../friends { day_of }
 import ../rules/journal { Journal }
 import ../rules/swaps { Move }
-import ../watching { one_move }
-import ../windows { open_with_touch, small_windows }
+import ../testing/days { day_of, one_move }
+import ../testing/steps { open_day, open_saved }
+import ../windows { small_windows }
 
 with test_tabs
 
@@ -44,7 +43,7 @@ fn places() -> List<Journal> {
 
 test "wherever Skip was, a press there half a second after it has gone does nothing" {
   set_time_limit(300s)
-  tab = open_with_touch(places()[each(0..4)])
+  tab = open_saved(places()[each(0..4)], has_touch: true)
   for (width, height) in small_windows + [(390, 844), (844, 390), (1280, 800), (1920, 1000)] {
     tab.resize(width, height)
     before = tab.screen()
@@ -66,7 +65,7 @@ test "wherever Skip was, a press there half a second after it has gone does noth
 }
 
 test "a late finger does nothing even if it's slow to lift, and Enter works at once" {
-  tab = open_with_touch(day_of(1, [Move.stay; 3]))
+  tab = open_saved(day_of(1, [Move.stay; 3]), has_touch: true)
   tab.resize(390, 844)
   tab.press("r")
   skip = tab.bounding_box("Skip")

@@ -1,5 +1,5 @@
 import test_tabs { BrowserTab, css, wait }
-import ../app { make_move, open_day }
+import ../testing/steps { make_move, open_day }
 
 with test_tabs
 
