@@ -3,6 +3,7 @@ import ./rules/day { Day }
 import ./rules/journal { Journal }
 import ./rules/seats { seats }
 import ./rules/swaps { Move }
+import ./testing/readings { Appearance, appearance, hauls, hauls_on, smells, suspicions }
 import ./testing/steps { board_next, make_move, open_day, open_saved }
 import ./words
 
@@ -11,7 +12,7 @@ with test_tabs
 test "the first screen shows the player's bag, the first whiff and what's ahead" {
   tab = open_day(10)
   expect tab.texts(css(".plate h2")) == ["Siti", "Mr Tan", "You", "Auntie Mei", "Uncle Raj"]
-  expect tab.texts(css(".smell b")) == ["0", "0", "48", "48", "0"]
+  expect smells(tab) == ["0", "0", "48", "48", "0"]
   expect tab.texts(css(".suspect h2")) == ["Auntie Mei"]
   expect tab.texts(css(".news p")) == [
     "You board with the durian ($15).",
@@ -28,8 +29,8 @@ test "staying put keeps the durian, and the smell and suspicion build up" {
     == ["Stayed put", "Tried to swap", "Stayed put", "Tried to swap", "Stayed put"]
 
   // The wind blew forward. The first whiff is now 18, 36 and 18, and the second is 48 and 48.
-  expect tab.texts(css(".smell b")) == ["0", "66", "84", "18", "0"]
-  expect tab.texts(css(".suspicion b")) == ["0", "66", "108", "42", "0"]
+  expect smells(tab) == ["0", "66", "84", "18", "0"]
+  expect suspicions(tab) == ["0", "66", "108", "42", "0"]
   expect tab.texts(css(".suspect h2")) == ["You"]
 
   // A full bar is 120 of smell, or 200 of suspicion.
@@ -41,8 +42,8 @@ test "a window airs the seat and loses the bag, and the conductor's eye follows 
   tab = open_day(10)
   make_move(tab, "Open window")
   expect tab.is_visible("Mr Tan took your bag, and left you the leeks ($1).")
-  expect tab.texts(css(".smell b")) == ["0", "66", "21", "18", "0"]
-  expect tab.texts(css(".suspicion b")) == ["0", "45", "66", "42", "0"]
+  expect smells(tab) == ["0", "66", "21", "18", "0"]
+  expect suspicions(tab) == ["0", "45", "66", "42", "0"]
 }
 
 test "a swap button swaps with the passenger above it" {
@@ -75,22 +76,8 @@ test "a double click makes one move, and a skipped leg doesn't cut the next one 
   expect tab.is_visible("Into the tunnel…")
 }
 
-// What a player or a screen reader could notice: the words, the marks, the chart and the cards.
-pub fn appearance(tab: BrowserTab) -> (Text, List<Int>, List<BoundingBox>, List<TestColor>) {
-  marks = ["*", "[class]", ".suspect", ".urgent", ".won", ".lost", ".swap", ".durian", ".aired"]
-  scale = tab.bounding_box(css("canvas")).width / 1100.0
-  (
-    tab.screen(),
-    marks.map(mark => tab.count(css(mark))),
-    tab.bounding_boxes(css(".trail *")),
-    seats.map(
-      seat => tab.color_at(css("canvas"), (230.0 + 160.0 * F64(seat)) * scale, 340.0 * scale)
-    ),
-  )
-}
-
 // The player stays put for four legs, which take in both tunnels and the first search.
-fn appearances(seed: Int) -> List<(Text, List<Int>, List<BoundingBox>, List<TestColor>)> {
+fn appearances(seed: Int) -> List<Appearance> {
   tab = open_day(seed)
   tab.set_reduced_motion(true)
   wait(1s)
@@ -129,7 +116,7 @@ test "the page is the same on two days that differ only in what the player can't
 }
 
 // The page on the way to the first check, and while the conductor makes everyone wait.
-fn suspense(seed: Int) -> List<(Text, List<Int>, List<BoundingBox>, List<TestColor>)> {
+fn suspense(seed: Int) -> List<Appearance> {
   tab = open_saved(Journal { seed, steps: [:play(:stay), :play(:stay)] })
   tab.set_reduced_motion(true)
   tab.click("Stay put")
@@ -180,8 +167,8 @@ test "all day, the gauges, the player's bag, the news and the hauls are the ride
     tab.click("Skip")
 
     leg = day.ride.latest()
-    expect tab.texts(css(".smell b")) == leg.smell.map(level => "{level}")
-    expect tab.texts(css(".suspicion b")) == leg.suspicion.map(level => "{level}")
+    expect smells(tab) == leg.smell.map(level => "{level}")
+    expect suspicions(tab) == leg.suspicion.map(level => "{level}")
     if day.is_riding() {
       expect tab.texts(css(".holding")) == [leg.deal.bags[me].label]
       expect tab.texts(css(".recap")) == [words.recap(day, day.latest_sighting(:you))]
@@ -192,8 +179,7 @@ test "all day, the gauges, the player's bag, the news and the hauls are the ride
     expect tab.count(css(".trail .aired"))
       == day.ride.legs.sum(it => it.moves.count(made => made == :window))
 
-    expect tab.texts(css(".ranking :is(.place, .who, b)"))
-      == day.standings().flat_map(it => ["{it.place}", it.passenger.label, "${it.haul.total()}"])
+    expect hauls(tab) == hauls_on(day)
   }
 }
 

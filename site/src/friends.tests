@@ -1,23 +1,18 @@
 // Friends who pass one device round.
 import test_tabs { BoundingBox, BrowserTab, TestColor, css, open_tab, wait }
-import ./app { appearance }
 import ./art/film
 import ./art/music
-import ./game { saved_day, smells }
 import ./rules/journal { Journal, Step }
 import ./rules/players { party }
 import ./rules/seats { seats }
 import ./rules/swaps { Move, Moves }
+import ./testing/canvas { cards_face_up, click_at }
 import ./testing/days { day_of, five, heist }
+import ./testing/readings { Look, cover, hauls, hauls_on, look, saved_day, smells, suspicions }
 import ./testing/steps { open_saved, store_day, take_turn }
-import ./views/stage { cards_face_up, click_at }
 import ./words
 
 with test_tabs
-
-pub fn cover(tab: BrowserTab) -> List<Text> { tab.texts(css(".cover h2")) }
-
-fn suspicions(tab: BrowserTab) -> List<Text> { tab.texts(css(".suspicion b")) }
 
 // The bags that the page gives in words, and the cards that it paints face up.
 fn bags_shown(tab: BrowserTab) -> (List<Text>, List<Bool>) {
@@ -68,8 +63,7 @@ test "five who stay put get Ana caught, and the next ride starts with Cy" {
   }
 
   expect suspicions(tab) == ["0", "36", "174", "172", "36"]
-  expect tab.texts(css(".ranking :is(.who, b)"))
-    == ["Ben", "$9", "Di", "$7", "Cy", "$6", "Ed", "$5", "Ana", "$0"]
+  expect hauls(tab) == ["1 Ben $9", "2 Di $7", "3 Cy $6", "4 Ed $5", "5 Ana $0"]
   tab.click("Next ride")
   expect cover(tab) == [] and tab.texts(css(".plate :is(.holding, .sr-only)")) == []
   wait(1300ms)
@@ -108,8 +102,7 @@ test "Di is handed the durian in a tunnel, and gets off with it" {
   expect suspicions(tab) == ["74", "123", "67", "60", "39"]
   expect tab.texts(css(".suspect :is(h2, .holding)")) == ["Ed", "leeks"]
   expect tab.is_visible("Di got off with the durian.")
-  expect tab.texts(css(".ranking :is(.who, b)"))
-    == ["Di", "$19", "Ben", "$9", "Ana", "$7", "Cy", "$6", "Ed", "$5"]
+  expect hauls(tab) == ["1 Di $19", "2 Ben $9", "3 Ana $7", "4 Cy $6", "5 Ed $5"]
 }
 
 test "two friends ride with three rivals" {
@@ -160,14 +153,6 @@ test "a tab that slept through a turn neither plays it again nor uncovers the ne
   store_day(tab, day_of(5, [:window, :stay]), is_heard: false)
   tab.click("I'm Ed")
   expect cover(tab) == ["Pass to Ana"]
-}
-
-// The page's appearance, and what has the focus or is lit up by the pointer.
-pub type Look = ((Text, List<Int>, List<BoundingBox>, List<TestColor>), List<Text>)
-
-pub fn look(tab: BrowserTab) -> Look {
-  wait(600ms)
-  (appearance(tab), tab.texts(css(":focus, .move:hover, .plate button:hover, .aiming")))
 }
 
 // The drive to stop 2, the five covers after it, and the turns of Ed, Ben and Cy.
@@ -284,8 +269,7 @@ test "the page plays out a saved day with friends just as the rules do here" {
     day = save.replay()
     expect suspicions(tab) == day.ride.latest().suspicion.map(level => "{level}")
     expect tab.texts(css(".deed")) == seats.map(seat => words.deed(day.latest_sighting(none), seat))
-    expect tab.texts(css(".ranking :is(.who, b)"))
-      == day.standings().flat_map(it => [day.players.label(it.passenger), "${it.haul.total()}"])
+    expect hauls(tab) == hauls_on(day)
     if not day.is_riding() { continue }
 
     tab.click("I'm {day.name_in(day.turn())}")

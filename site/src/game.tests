@@ -1,12 +1,10 @@
-import json
 import test_tabs { BrowserTab, css, open_blank_tab, open_tab, role, wait }
 import ./rules/journal { Journal, Step }
 import ./testing/days { Progress, played }
+import ./testing/readings { cover, hauls, hauls_on, saved_day, smells, suspicions }
 import ./testing/steps { finish_day, make_move, new_tab, open_day, open_saved, store_day }
 
 with test_tabs
-
-pub fn smells(tab: BrowserTab) -> List<Text> { tab.texts(css(".smell b")) }
 
 test "a reload carries on, and can't take back a move that's still being acted out" {
   tab = open_day(10)
@@ -53,14 +51,10 @@ test "opening a day's link again asks before it throws the moves away" {
   expect smells(tab) == ["0", "66", "84", "18", "0"] and not tab.is_visible(role(:dialog))
 }
 
-pub fn saved_day(tab: BrowserTab) -> Journal {
-  json.decode<Journal>(tab.stored(:unsent, "journal") else panic("no day is saved"))
-}
-
 fn shows(tab: BrowserTab, kept: Journal) -> Bool {
   replayed = kept.replay()
   tab.is_visible("Ride {replayed.ride_number} of 5")
-    and tab.texts(css(".suspicion b")) == replayed.ride.latest().suspicion.map(level => "{level}")
+    and suspicions(tab) == replayed.ride.latest().suspicion.map(level => "{level}")
 }
 
 type Answer = yes | no | escape | walk_away
@@ -173,10 +167,8 @@ test "the page plays out a saved day just as the rules do here" {
     store_day(tab, save)
     wait(100ms)
     expected = save.replay()
-    expect tab.texts(css(".suspicion b"))
-      == expected.ride.latest().suspicion.map(level => "{level}")
-    expect tab.texts(css(".ranking :is(.who, b)"))
-      == expected.standings().flat_map(it => [it.passenger.label, "${it.haul.total()}"])
+    expect suspicions(tab) == expected.ride.latest().suspicion.map(level => "{level}")
+    expect hauls(tab) == hauls_on(expected)
   }
 }
 
@@ -221,7 +213,7 @@ test "a day and a best day from before saves outlasted a crash still open, whate
   tab.store(:local, "journal", old_save)
   tab.store(:local, "best-haul", "31")
   tab.visit("/")
-  expect tab.texts(css(".cover h2")) == ["Pass to Mr Tan"]
+  expect cover(tab) == ["Pass to Mr Tan"]
   tab.click(css(".uncover"))
   tab.click("Stay put")
   tab.reload()

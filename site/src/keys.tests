@@ -1,7 +1,6 @@
 import test_tabs { BrowserTab, css, wait }
-import ./friends { cover }
-import ./game { saved_day }
 import ./testing/days { day_of }
+import ./testing/readings { cover, saved_day }
 import ./testing/steps { open_day, open_saved, take_turn }
 
 with test_tabs

@@ -1,7 +1,7 @@
 // Links that name a day.
 import test_tabs { BoundingBox, css, role, wait }
-import ./game { saved_day, smells }
 import ./rules/journal { Journal }
+import ./testing/readings { saved_day, smells }
 import ./testing/steps { board_next, finish_ride, make_move, open_day, open_saved }
 import ./views/controls { is_inside }
 import ./windows { out_of_view, small_windows }

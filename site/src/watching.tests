@@ -1,21 +1,19 @@
 // Watching the latest drive again.
 import json
 import test_tabs { BoundingBox, BrowserTab, TestColor, css, open_tab, role, wait }
-import ./app { appearance }
 import ./art/film
-import ./friends { Look, cover, look }
-import ./game { saved_day, smells }
 import ./rules/journal { Journal, Step }
 import ./rules/swaps { Move }
+import ./testing/canvas { cards_face_up, click_at }
 import ./testing/days { before_the_last_move, day_of, di_swaps, five, heist, one_move, played }
+import ./testing/readings {
+  Appearance, Look, appearance, cover, first_hauls, hauls, look, saved_day, smells,
+}
 import ./testing/steps { make_move, open_day, open_saved, store_day, take_turn }
-import ./views/stage { cards_face_up, click_at }
 
 with test_tabs
 
 const held_off = "You held off Mr Tan and Auntie Mei, and still have the durian ($15)."
-
-fn hauls(tab: BrowserTab) -> List<Text> { tab.texts(css(".ranking :is(.who, b)")) }
 
 test "there's nothing to watch at boarding, and then the first drive plays again" {
   tab = open_day(10)
@@ -56,13 +54,12 @@ test "an ending is watched again with its search, and the hauls go back meanwhil
   tab.click("Watch again")
   for news in ["On to Ferry Pier…", "Bag check!"] {
     wait(3s)
-    expect tab.is_visible(news) and tab.texts(css(".ranking b")) == ["$4", "$4", "$4", "$4", "$4"]
+    expect tab.is_visible(news) and hauls(tab) == first_hauls
   }
 
   wait(1s)
   expect tab.is_visible("You were caught with the durian!")
-  expect hauls(tab)
-    == ["Auntie Mei", "$9", "Mr Tan", "$7", "Uncle Raj", "$6", "Siti", "$5", "You", "$0"]
+  expect hauls(tab) == ["1 Auntie Mei $9", "2 Mr Tan $7", "3 Uncle Raj $6", "4 Siti $5", "5 You $0"]
 
   // It's gone during the deal, and at boarding.
   tab.click("Next ride")
@@ -102,7 +99,7 @@ test "a ride whose every drive is watched twice more ends just as it would have"
 
   expect tab.is_visible("You got off with the durian!")
   expect hauls(tab)
-    == ["You", "$19", "Siti", "$9", "Mr Tan", "$7", "Uncle Raj", "$6", "Auntie Mei", "$5"]
+    == ["1 You $19", "2 Siti $9", "3 Mr Tan $7", "4 Uncle Raj $6", "5 Auntie Mei $5"]
   expect saved_day(tab) == Journal { seed: 23, steps: List.filled(6, Step.play(:swap(3))) }
 }
 
@@ -198,7 +195,7 @@ test "no key, button or click makes a move while a drive is watched again" {
 }
 
 // The drive, the search if there is one, and what comes after them.
-fn showing(tab: BrowserTab) -> List<(Text, List<Int>, List<BoundingBox>, List<TestColor>)> {
+fn showing(tab: BrowserTab) -> List<Appearance> {
   List.filled_by(4, _ => {
     wait(2s)
     appearance(tab)

@@ -4,6 +4,7 @@ import test_tabs { BoundingBox, BrowserTab, becomes_true, css, open_blank_tab, w
 import ./rules/journal { Journal }
 import ./rules/players { Players }
 import ./rules/swaps { Move }
+import ./testing/canvas { in_window }
 import ./testing/days { day_of, five, heist, one_move }
 import ./testing/steps { open_day, open_saved }
 import ./views/controls { is_inside }
@@ -21,16 +22,7 @@ fn is_at_least(size: WindowSize, width: Int, height: Int) -> Bool {
 }
 
 // The part of the picture from the sign to the floor, and from the first seat to the last.
-fn bus(tab: BrowserTab) -> BoundingBox {
-  canvas = tab.bounding_box(css("canvas"))
-  scale = canvas.width / 1100.0
-  BoundingBox {
-    x: canvas.x + 160.0 * scale,
-    y: canvas.y + 52.0 * scale,
-    width: 780.0 * scale,
-    height: 372.0 * scale,
-  }
-}
+const bus = BoundingBox { x: 160.0, y: 52.0, width: 780.0, height: 372.0 }
 
 // What a player would have to scroll to, or couldn't press.
 pub fn out_of_view(tab: BrowserTab, size: WindowSize) -> List<Text> {
@@ -41,7 +33,7 @@ pub fn out_of_view(tab: BrowserTab, size: WindowSize) -> List<Text> {
   is_clear = [
     ("the page", not tab.overflows_horizontally(css("html"))),
     ("the title", is_inside(tab.bounding_box(css(".masthead")), window)),
-    ("the bus", is_inside(bus(tab), parts[0]) and is_inside(parts[0], window)),
+    ("the bus", is_inside(in_window(tab, bus), parts[0]) and is_inside(parts[0], window)),
     ("a plate", parts[1..=5].all(it => is_inside(it, window))),
     (
       "a button",

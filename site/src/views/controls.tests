@@ -2,6 +2,7 @@ import test_tabs { BoundingBox, BrowserTab, css }
 import ../rules/journal { Journal }
 import ../rules/players { Players }
 import ../rules/swaps { Move }
+import ../testing/canvas { in_window }
 import ../testing/days { day_of, di_swaps, heist, one_move }
 import ../testing/steps { open_day, open_saved }
 import ../windows { small_windows }
@@ -87,10 +88,8 @@ test "on a phone held either way, Watch again is in view with the bus and the ot
     expect is_inside(button, tab.bounding_box(css(".stage"))) and is_in_view(tab, width, height)
 
     // It's clear of the sign, which ends at 716, and of the passengers, who begin at 188.
-    canvas = tab.bounding_box(css("canvas"))
-    scale = canvas.width / 1100.0
-    expect button.x > canvas.x + 716.0 * scale
-    expect button.y + button.height < canvas.y + 188.0 * scale
+    corner = in_window(tab, BoundingBox { x: 716.0, y: 0.0, width: 384.0, height: 188.0 })
+    expect button.x > corner.x and button.y + button.height < corner.y + corner.height
     tab.close()
   }
 }

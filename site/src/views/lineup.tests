@@ -1,8 +1,7 @@
 import test_tabs { BrowserTab, css, role, wait }
-import ../friends { cover }
-import ../game { saved_day, smells }
 import ../rules/journal { Journal }
 import ../testing/days { before_the_last_move, day_of, five, played }
+import ../testing/readings { cover, saved_day, smells }
 import ../testing/steps { make_move, open_day, open_saved, store_day }
 
 with test_tabs

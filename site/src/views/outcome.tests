@@ -1,13 +1,10 @@
 import test_tabs { BrowserTab, css, role, wait }
-import ../friends { cover }
-import ../game { saved_day }
 import ../rules/players { party }
 import ../testing/days { before_the_last_move, day_of, heist, played }
+import ../testing/readings { cover, first_hauls, hauls, saved_day }
 import ../testing/steps { finish_day, make_move, open_day, open_saved, take_turn }
 
 with test_tabs
-
-fn totals(tab: BrowserTab) -> List<Text> { tab.texts(css("aside .ranking b")) }
 
 test "being caught costs the player's shopping, and the others keep their bags" {
   tab = open_day(10)
@@ -15,14 +12,13 @@ test "being caught costs the player's shopping, and the others keep their bags" 
   make_move(tab, "Stay put")
   tab.click("Stay put")
   wait(6s)
-  expect tab.is_visible("Bag check!") and totals(tab) == ["$4", "$4", "$4", "$4", "$4"]
+  expect tab.is_visible("Bag check!") and hauls(tab) == first_hauls
   wait(1s)
   expect tab.is_visible("You were caught with the durian!")
   expect tab.is_visible("That costs $4 of other shopping.")
 
   // Mr Tan swapped his leeks for Siti's buns in the tunnel.
-  expect tab.texts(css(".who")) == ["Auntie Mei", "Mr Tan", "Uncle Raj", "Siti", "You"]
-  expect totals(tab) == ["$9", "$7", "$6", "$5", "$0"]
+  expect hauls(tab) == ["1 Auntie Mei $9", "2 Mr Tan $7", "3 Uncle Raj $6", "4 Siti $5", "5 You $0"]
   expect tab.texts(css(".holding")) == ["leeks", "buns", "caught!", "mangosteens", "bananas"]
 
   tab.press("1")
@@ -33,8 +29,8 @@ test "getting off with the durian wins $15" {
   tab = open_day(23)
   for _ in 0..6 { make_move(tab, "Swap with Auntie Mei") }
   expect tab.is_visible("You got off with the durian!") and tab.is_visible("got away!")
-  expect tab.texts(css(".ranking .mine :is(.place, small, b)"))
-    == ["1", "$4 of shopping + 1 durian", "$19"]
+  expect hauls(tab).first() == "1 You $19"
+  expect tab.texts(css(".ranking .mine small")) == ["$4 of shopping + 1 durian"]
 }
 
 test "the next ride moves everyone back a seat, and a double click makes no move in it" {
@@ -45,7 +41,7 @@ test "the next ride moves everyone back a seat, and a double click makes no move
   wait(5s)
   expect tab.is_visible("Ride 2 of 5") and tab.count(css(".deed", text: "Just boarded")) == 5
   expect tab.texts(css(".plate h2")) == ["Uncle Raj", "Siti", "Mr Tan", "You", "Auntie Mei"]
-  expect totals(tab) == ["$9", "$7", "$6", "$5", "$0"]
+  expect hauls(tab) == ["1 Auntie Mei $9", "2 Mr Tan $7", "3 Uncle Raj $6", "4 Siti $5", "5 You $0"]
 }
 
 test "five rides lead to the results, and then to a new day" {
@@ -57,7 +53,7 @@ test "five rides lead to the results, and then to a new day" {
   // A second press of Enter mustn't throw the results away.
   tab.press("enter")
   tab.press("enter")
-  expect tab.texts(css("dialog .ranking b")) == totals(tab)
+  expect hauls(tab, within: "dialog") == hauls(tab)
   mine = tab.texts(css("dialog .mine b")).join("")
   expect tab.is_visible("Your best day so far is {mine}.")
   tab.click("Challenge a friend")
@@ -65,7 +61,7 @@ test "five rides lead to the results, and then to a new day" {
   expect (tab.copied() else "").ends_with("/?day=10")
   tab.click("Play another day")
   expect tab.is_visible("Ride 1 of 5") and not tab.is_visible(role(:dialog))
-  expect totals(tab) == ["$4", "$4", "$4", "$4", "$4"]
+  expect hauls(tab) == first_hauls
 }
 
 test "the results name the winner, and say what each haul is made of" {
@@ -75,8 +71,8 @@ test "the results name the winner, and say what each haul is made of" {
   tab.click("Final results")
   expect tab.texts(css("dialog h2")) == ["Uncle Raj wins the day"]
   expect tab.texts(css("dialog li:first-child small")) == ["$14 of shopping + 2 durians"]
-  expect tab.texts(css("dialog :is(.who, b)"))
-    == ["Uncle Raj", "$44", "Mr Tan", "$20", "Auntie Mei", "$19", "Siti", "$10", "You", "$2"]
+  expect hauls(tab, within: "dialog")
+    == ["1 Uncle Raj $44", "2 Mr Tan $20", "3 Auntie Mei $19", "4 Siti $10", "5 You $2"]
 }
 
 test "two who tie share the day and first place, and the next is third" {
@@ -85,9 +81,8 @@ test "two who tie share the day and first place, and the next is third" {
   finish_day(tab, "Stay put")
   tab.click("Final results")
   expect tab.texts(css("dialog h2")) == ["Uncle Raj and Siti share the day"]
-  expect tab.texts(css("dialog .place")) == ["1", "1", "3", "4", "5"]
-  expect tab.texts(css("dialog :is(.who, b)"))
-    == ["Uncle Raj", "$21", "Siti", "$21", "Auntie Mei", "$15", "Mr Tan", "$14", "You", "$2"]
+  expect hauls(tab, within: "dialog")
+    == ["1 Uncle Raj $21", "1 Siti $21", "3 Auntie Mei $15", "4 Mr Tan $14", "5 You $2"]
 }
 
 test "friends are all shown the ride's true chart, and nothing there says you" {

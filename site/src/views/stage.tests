@@ -1,20 +1,8 @@
 import test_tabs { BrowserTab, TestColor, css, wait }
+import ../testing/canvas { cards_face_up, click_at, color_at, scale, seat_xs }
 import ../testing/steps { make_move, open_day }
 
 with test_tabs
-
-// The picture is 1100 units wide, and its seats are at 230, 390, 550, 710 and 870.
-fn scale(tab: BrowserTab) -> F64 { tab.bounding_box(css("canvas")).width / 1100.0 }
-
-pub fn click_at(tab: BrowserTab, x: F64, y: F64) {
-  tab.point_at(css("canvas"), x * scale(tab), y * scale(tab))
-  tab.pointer_down()
-  tab.pointer_up()
-}
-
-fn color_at(tab: BrowserTab, x: F64, y: F64) -> TestColor {
-  tab.color_at(css("canvas"), x * scale(tab), y * scale(tab))
-}
 
 test "a click on a rival swaps with them, and a click elsewhere does nothing" {
   tab = open_day(10)
@@ -25,11 +13,6 @@ test "a click on a rival swaps with them, and a click elsewhere does nothing" {
   click_at(tab, 390.0, 340.0)
   tab.click("Skip")
   expect tab.is_visible("You swapped with Mr Tan, and got the leeks ($1).")
-}
-
-// A card's face is cream and its back is blue.
-pub fn cards_face_up(tab: BrowserTab) -> List<Bool> {
-  [230.0, 390.0, 550.0, 710.0, 870.0].map(x => color_at(tab, x - 26.0, 302.0).r > 200)
 }
 
 test "only the player's card is painted face up, until the ride is over" {
@@ -50,7 +33,7 @@ test "fumes are painted at the seats that smell, and at no others" {
   wait(1s)
 
   // The seats are red, and the fumes turn their edges green.
-  is_green = [230.0, 390.0, 550.0, 710.0, 870.0].map(x => {
+  is_green = seat_xs.map(x => {
     [-56.0, 56.0].any(
       side => [368.0, 376.0, 384.0].any(y => color_at(tab, x + side * 0.9, y).g > 110)
     )
@@ -67,7 +50,7 @@ test "the page fits a phone, and each plate is under its passenger" {
     canvas = tab.bounding_box(css("canvas"))
     for seat, plate in tab.bounding_boxes(css(".plate")) {
       middle = (plate.x + plate.width / 2.0 - canvas.x) / scale(tab)
-      expect middle.is_near(230.0 + 160.0 * F64(seat), 2.0)
+      expect middle.is_near(seat_xs[seat], 2.0)
     }
   }
 }
