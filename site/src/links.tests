@@ -1,10 +1,9 @@
 // Links that name a day.
 import test_tabs { BoundingBox, css, role, wait }
 import ./rules/journal { Journal }
+import ./testing/in_view { is_inside, out_of_view, phones, small_windows, window_of }
 import ./testing/readings { saved_day, smells }
 import ./testing/steps { board_next, finish_ride, make_move, open_day, open_saved }
-import ./views/controls { is_inside }
-import ./windows { out_of_view, small_windows }
 
 with test_tabs
 
@@ -96,10 +95,10 @@ test "the notice is in view, and covers neither the bus nor a move" {
   tab = open_saved(Journal { seed: 10 }, has_touch: true)
   tab.visit("/?day=23.")
   wait(1s)
-  for size in small_windows + [(390, 844), (844, 390), (1280, 800)] {
+  for size in small_windows + phones + [(1280, 800)] {
     tab.resize(size.0, size.1)
     toast = tab.bounding_box(css(".toast"))
-    expect is_inside(toast, BoundingBox { x: 0.0, y: 0.0, width: F64(size.0), height: F64(size.1) })
+    expect is_inside(toast, window_of(size))
     expect not toast.overlaps(tab.bounding_box(css("main"))) and out_of_view(tab, size) == []
   }
 }

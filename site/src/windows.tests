@@ -5,61 +5,16 @@ import ./rules/journal { Journal }
 import ./rules/players { Players }
 import ./rules/swaps { Move }
 import ./testing/canvas { in_window }
-import ./testing/days { day_of, five, heist, one_move }
+import ./testing/days { day_of, di_swaps, five, heist, one_move, wide_names }
+import ./testing/in_view { WindowSize, is_at_least, is_inside, out_of_view, phones, small_windows }
 import ./testing/steps { open_day, open_saved }
-import ./views/controls { is_inside }
 
 with test_tabs
 
-pub type WindowSize = (Int, Int)
-
-pub const small_windows: List<WindowSize> = [
-  (320, 550), (375, 553), (360, 640), (568, 270), (568, 320), (640, 280), (780, 280), (1280, 560),
-]
-
-fn is_at_least(size: WindowSize, width: Int, height: Int) -> Bool {
-  size.0 >= width and size.1 >= height
-}
-
-// The part of the picture from the sign to the floor, and from the first seat to the last.
-const bus = BoundingBox { x: 160.0, y: 52.0, width: 780.0, height: 372.0 }
-
-// What a player would have to scroll to, or couldn't press.
-pub fn out_of_view(tab: BrowserTab, size: WindowSize) -> List<Text> {
-  window = BoundingBox { x: 0.0, y: 0.0, width: F64(size.0), height: F64(size.1) }
-  parts = tab.bounding_boxes(css(".stage, .plate, main > .panel"))
-  buttons = tab.bounding_boxes(css("main button"))
-  is_news_promised = is_at_least(size, 390, 844) or is_at_least(size, 844, 390)
-  is_clear = [
-    ("the page", not tab.overflows_horizontally(css("html"))),
-    ("the title", is_inside(tab.bounding_box(css(".masthead")), window)),
-    ("the bus", is_inside(in_window(tab, bus), parts[0]) and is_inside(parts[0], window)),
-    ("a plate", parts[1..=5].all(it => is_inside(it, window))),
-    (
-      "a button",
-      buttons.all(it => is_inside(it, window) and parts.any(part => is_inside(it, part))),
-    ),
-    ("a covered button", buttons.all(it => buttons.count(other => other.overlaps(it)) == 1)),
-    (
-      "a short move",
-      tab.bounding_boxes(css(".plate > :last-child, .move")).all(it => it.height >= 32.0),
-    ),
-    ("the news", not is_news_promised or is_news_in(tab, window)),
-  ]
-
-  is_clear.filter(it => not it.1).map(it => "{it.0} at {size.0} by {size.1}")
-}
-
-fn is_news_in(tab: BrowserTab, window: BoundingBox) -> Bool {
-  news = css("main [role=status], #outcome")
-  lines = tab.bounding_boxes(css(":is(main [role=status], #outcome) :is(h2, p)"))
-  box = tab.bounding_box(news)
-  lines.all(it => is_inside(it, box) and is_inside(it, window))
-}
-
-test "in each small window, a lone player has everything in view until they're caught" {
+test "in each small window and phone, a lone player has everything in view until they're caught" {
   set_time_limit(120s)
-  size = small_windows[each(0..small_windows.size)]
+  sizes = small_windows + phones
+  size = sizes[each(0..sizes.size)]
   tab = open_day(10)
   tab.resize(size.0, size.1)
   for _ in 0..3 {
@@ -112,13 +67,43 @@ test "in each small window, two friends have everything in view at the first sto
   expect out_of_view(tab, size) == [] and tab.is_visible("Pass to Ana")
 }
 
+test "on a phone, friends with wide names have everything in view when there's most to say" {
+  set_time_limit(120s)
+  size = phones[each(0..phones.size)]
+
+  // There has just been a search, and a tunnel is ahead.
+  searched = day_of(5, heist[..3].flat_map(moves => moves))
+  tab = open_saved(Journal { ..searched, players: wide_names })
+  tab.resize(size.0, size.1)
+  play_a_stop(tab, size, [3, 4, 0, 1, 2].map(player => wide_names.names[player]))
+}
+
+test "on a phone, Watch again is in view on the bus's roof" {
+  set_time_limit(120s)
+  size = phones[each(0..phones.size)]
+  eds_cover = day_of(5, [Move.stay; 5][..] + [:window])
+  ending = day_of(5, heist.flat_map(moves => moves))
+  for journal in [one_move, eds_cover, day_of(5, di_swaps), ending] {
+    tab = open_saved(journal)
+    tab.resize(size.0, size.1)
+    if tab.is_visible("I'm Di") { tab.click("I'm Di") }
+    button = tab.bounding_box("Watch again")
+    expect is_inside(button, tab.bounding_box(css(".stage"))) and out_of_view(tab, size) == []
+
+    // It's clear of the sign, which ends at 716, and of the passengers, who begin at 188.
+    corner = in_window(tab, BoundingBox { x: 716.0, y: 0.0, width: 384.0, height: 188.0 })
+    expect button.x > corner.x and button.y + button.height < corner.y + corner.height
+    tab.close()
+  }
+}
+
 // The smallest windows that are promised anything, and then one drawn from every third cell of a
 // grid, which is finest where there's least room. The next `round` takes the cells beside those.
 fn windows(round: Int) -> List<WindowSize> {
   widths = [320, 350, 400, 480, 568, 620, 700, 770, 844, 920, 1000, 1150, 1400, 2600]
   heights = [270, 300, 340, 390, 470, 550, 600, 650, 700, 760, 844, 950, 1500]
   var dice = random.new(round)
-  var sizes = small_windows + [(390, 844), (844, 390), (567, 550), (2600, 270), (320, 1500)]
+  var sizes = small_windows + phones + [(567, 550), (2600, 270), (320, 1500)]
   for across in 1..widths.size {
     for down in 1..heights.size {
       if (across + down + round) % 3 != 0 { continue }
@@ -130,13 +115,6 @@ fn windows(round: Int) -> List<WindowSize> {
   }
 
   sizes.filter(size => is_at_least(size, 320, 550) or is_at_least(size, 568, 270))
-}
-
-const wide_names = Players {
-  names: [
-    "WWWWWWWWWW", "MMMMMMMMMM", "榴莲榴莲榴莲榴莲榴莲", "🍌🍌🍌🍌🍌🍌🍌🍌🍌🍌",
-    "🍋🍋🍋🍋🍋🍋🍋🍋🍋🍋",
-  ],
 }
 
 // Each screen at its fullest, as a saved day and the keys that lead on from it.

@@ -2,7 +2,7 @@
 // durian in the middle seat, and its first whiff blows toward the back. Its second and fourth legs
 // are in tunnels.
 import ../rules/journal { Journal, Step }
-import ../rules/players { party }
+import ../rules/players { Players, party }
 import ../rules/swaps { Move, Moves }
 
 // Day 10, for this many players, after these moves.
@@ -14,6 +14,14 @@ pub const one_move = Journal { seed: 10, steps: [:play(:stay)] }
 
 // Five friends as they sit on the first ride, from the front.
 pub const five: List<Text> = ["Di", "Ed", "Ana", "Ben", "Cy"]
+
+// Five of the widest names that are allowed.
+pub const wide_names = Players {
+  names: [
+    "WWWWWWWWWW", "MMMMMMMMMM", "榴莲榴莲榴莲榴莲榴莲", "🍌🍌🍌🍌🍌🍌🍌🍌🍌🍌",
+    "🍋🍋🍋🍋🍋🍋🍋🍋🍋🍋",
+  ],
+}
 
 // Di trades her buns for Ed's leeks on the first leg.
 pub const di_swaps: [Move; 5] = [:swap(1), :window, :stay, :stay, :stay]

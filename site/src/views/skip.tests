@@ -2,8 +2,8 @@ import test_tabs { BoundingBox, BrowserTab, css, wait }
 import ../rules/journal { Journal }
 import ../rules/swaps { Move }
 import ../testing/days { day_of, one_move }
+import ../testing/in_view { phones, small_windows }
 import ../testing/steps { open_day, open_saved }
-import ../windows { small_windows }
 
 with test_tabs
 
@@ -44,7 +44,7 @@ fn places() -> List<Journal> {
 test "wherever Skip was, a press there half a second after it has gone does nothing" {
   set_time_limit(300s)
   tab = open_saved(places()[each(0..4)], has_touch: true)
-  for (width, height) in small_windows + [(390, 844), (844, 390), (1280, 800), (1920, 1000)] {
+  for (width, height) in small_windows + phones + [(1280, 800), (1920, 1000)] {
     tab.resize(width, height)
     before = tab.screen()
     tab.press("r")

@@ -1,5 +1,8 @@
 import test_tabs { BrowserTab, css, wait }
-import ../testing/steps { make_move, open_day }
+import ../rules/journal { Journal }
+import ../rules/players { Players }
+import ../testing/in_view { is_inside }
+import ../testing/steps { make_move, open_day, open_saved }
 
 with test_tabs
 
@@ -46,4 +49,11 @@ test "the durian's thread crosses over with a swap" {
   make_move(tab, "Open window")
   while not tab.is_visible("Next ride") { make_move(tab, "Stay put") }
   expect tab.count(css(".trail .durian[d='M178 70 V96 C178 109 142 109 142 122']")) == 1
+}
+
+test "names of ten letters fit over the chart, and a short one slants with them" {
+  names: List<Text> = ["WWWWWWWWWW", "Bartholome", "榴莲榴莲榴莲榴莲榴莲", "MMMMMMMMMM", "Emma"]
+  tab = open_saved(Journal { seed: 10, players: Players { names } })
+  chart = tab.bounding_box(css(".trail"))
+  expect tab.bounding_boxes(css(".trail .slanted")).count(it => is_inside(it, chart)) == 5
 }
