@@ -3,6 +3,8 @@ import widgets/toasts
 import widgets/tooltips
 import ./game
 import ./keys
+import ./links
+import ./saves
 import ./sound { BrowserSpeaker, Speaker }
 import ./views/controls { Controls }
 import ./views/masthead { Masthead }
@@ -14,6 +16,14 @@ import ./views/standings { Standings }
 import ./views/trail { Trail }
 
 with Speaker = BrowserSpeaker {}
+
+// Until a crash's moves are back, the day may only seem to have nothing to lose. So nothing is
+// saved over it, and no link is followed, before then.
+task open_page {
+  await saves.crash_recovery()
+  game.save_opening_day()
+  await links.follow()
+}
 
 view Page() {
   <div class="page" on.keydown={keys.press(event)}>

@@ -1,30 +1,15 @@
 // The game that's being played. A move changes the day at once, and is then acted out. So the views
 // read `seen` and `now`, which hold back whatever the watcher hasn't been shown yet.
-import router
-import storage
-import widgets/dialog
-import widgets/toasts
 import ./art/film { Act }
 import ./rules/journal { Journal, Step }
 import ./rules/passengers { Passenger }
 import ./rules/players { Players }
 import ./rules/swaps { Move }
-import ./words
+import ./saves
 
 const seed_count = 1_000_000
 
-// Another tab's moves are followed, so two tabs never play the same day in two ways. The area
-// `:unsent` outlasts a crash, and what it puts back arrives as another tab's moves do.
-live saved =
-  storage.slot("journal", Journal { seed: 0 }, area: :unsent, on.outside_change: follow_other_tab())
-
-live best = storage.slot("best-haul", 0, area: :unsent)
-
-// Earlier versions saved here. These are only read.
-live old_saved = storage.slot("journal", Journal { seed: 0 })
-live old_best = storage.slot("best-haul", 0)
-
-var journal = @saved.found else @old_saved.found else Journal { seed: Random.below(seed_count) }
+var journal = saves.opening_day else Journal { seed: Random.below(seed_count) }
 
 pub var act = Act.waiting
 var act_began = Clock.monotonic()
@@ -35,7 +20,6 @@ var is_uncovered = false
 
 pub live day = @journal.replay()
 pub live is_alone = @day.players.is_alone()
-pub live best_haul = max(@best.value, @old_best.value)
 
 // Whose eyes the page is drawn through. It's none while a whole group may be looking.
 pub live watcher: Passenger? = if @is_alone or @is_uncovered {
@@ -65,42 +49,13 @@ pub live is_ride_over = @act == :waiting and not @day.is_riding()
 
 // The day is over as soon as its last move is made, but nobody knows until that's first shown.
 pub live has_day_ended = @day.is_over() and (@is_ride_over or @latest_episode == :leg_again)
-pub live has_nothing_to_lose = @journal.steps.is_empty() or @has_day_ended
+pub live is_untouched = @journal.steps.is_empty()
 
 pub live standings = if @is_ride_over { @day.standings() } else { @day.standings_before_ride() }
 
-// A link can name the day to play. It's then taken out of the address, or a reload would start that
-// day again.
-task open_first_day {
-  await crash_recovery()
-  _ = change_to(@journal)
-  linked = router.query("day") else return
-  match linked.to_int() {
-    some(seed) => if @has_nothing_to_lose
-        or await agrees_to_give_up("Start the day in this link?") {
-      _ = change_to(Journal { seed })
-    }
-    none => toasts.show(words.unread_link, kind: :warning, duration: 0s)
-  }
-
-  router.replace("/")
-}
-
-// Until the moves that a crash took are back, the day may only seem to have nothing to lose.
-// Nothing announces that there were none, but a file is read only after they've been looked for.
-fn crash_recovery() { _ = await Storage.get_file("none") }
-
-pub fn agrees_to_give_up(question: Str) -> Bool {
-  await dialog.confirm(
-    question,
-    detail: "This day’s haul will be lost.",
-    accept: "New day",
-    decline: "Keep riding",
-  )
-}
-
-fn follow_other_tab() {
-  @journal = @saved.found else return
+// Takes up the day that another tab has saved.
+pub fn follow(take newest: Journal) {
+  @journal = newest
   @is_uncovered = false
   skip()
 }
@@ -108,9 +63,8 @@ fn follow_other_tab() {
 // A tab that was asleep may have missed another's moves. Then it catches up, and returns true.
 fn had_to_catch_up() -> Bool {
   shown = copy @journal
-  @saved.read_again()
-  if @saved.found is some(newest) and newest != shown {
-    follow_other_tab()
+  if saves.newest_day() is some(newest) and newest != shown {
+    follow(newest)
     return true
   }
 
@@ -123,17 +77,13 @@ fn change_to(take next: Journal) -> Bool {
   if had_to_catch_up() { return false }
   @journal = next
   @is_uncovered = false
-  @saved.set(@journal)
+  saves.keep_day(@journal)
   true
 }
 
 fn record(step: Step) -> Bool {
   if not change_to(Journal { ..@journal, steps: @journal.steps + [step] }) { return false }
-  if @day.is_over() and @is_alone {
-    total = @day.haul_of(:you).total()
-    @best.change(it => it = max(it, total))
-  }
-
+  if @day.is_over() and @is_alone { saves.keep_if_best(@day.haul_of(:you).total()) }
   true
 }
 
@@ -158,6 +108,12 @@ pub fn watch_again() {
 pub fn next_ride() {
   if @is_ride_over and not @day.is_over() and record(:board_next) { act_out(:deal) }
 }
+
+// A fresh day, or one from an earlier version's save, isn't in this version's save yet. Until it
+// is, a reload would deal another day, or read the old save again.
+pub fn save_opening_day() { _ = change_to(@journal) }
+
+pub fn open_linked_day(seed: Int) { _ = change_to(Journal { seed }) }
 
 pub fn new_day() { _ = start_day(copy @journal.players, none) }
 

@@ -1,5 +1,6 @@
 // Asks who is playing, and starts their day.
 import widgets/dialog
+import ../consent
 import ../game
 import ../rules/seats { seat_count }
 import ../rules/setup { Refusal }
@@ -25,7 +26,7 @@ pub view Lineup(on.close) {
       return
     }
 
-    if game.has_nothing_to_lose or await game.agrees_to_give_up("Start a new day?") {
+    if await consent.to_lose_moves("Start a new day?") {
       // If this tab had to catch up instead, what was typed stays for a second try.
       if not game.start_day(players, seed) { return }
     }

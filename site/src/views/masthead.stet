@@ -1,5 +1,6 @@
 // The title, and the buttons that aren't moves.
 import icons { Icon }
+import ../consent
 import ../game
 import ../rules/day { ride_count }
 import ../sound
@@ -43,5 +44,5 @@ pub view Masthead() {
 }
 
 fn start_over() {
-  if game.has_day_ended or await game.agrees_to_give_up("Start a new day?") { game.new_day() }
+  if await consent.to_start_over() { game.new_day() }
 }

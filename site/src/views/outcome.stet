@@ -3,6 +3,7 @@ import browser
 import icons { Icon }
 import widgets/dialog
 import ../game
+import ../saves
 import ../words
 import ./standings { Ranking }
 
@@ -47,9 +48,9 @@ view Results(on.close) {
     <h2 tabindex="-1" autofocus>{words.day_headline(game.day.players, game.standings)}</h2>
     <Ranking/>
     if game.is_alone {
-      <p class="note">"Your best day so far is ${game.best_haul}."</p>
-    } else if game.best_haul > 0 {
-      <p class="note">"The best day played alone is ${game.best_haul}."</p>
+      <p class="note">"Your best day so far is ${saves.best_haul}."</p>
+    } else if saves.best_haul > 0 {
+      <p class="note">"The best day played alone is ${saves.best_haul}."</p>
     }
     <footer>
       <button on.click={await copy_link()}><Icon name={icons.link}/>"Challenge a friend"</button>
