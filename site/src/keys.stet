@@ -1,13 +1,15 @@
 // The keyboard.
 import widgets/shortcuts { Command }
 import ./game
+import ./playback
 import ./rules/seats { seats }
 import ./rules/swaps { Move }
+import ./shown
 
 pub type Order = play(Move) | skip | watch_again
 
 // The number keys go by seat, from the front.
-live swaps = seats.filter(seat => seat != game.now.viewer).map(seat => Command {
+live swaps = seats.filter(seat => seat != shown.now.viewer).map(seat => Command {
   id: Order.play(:swap(seat)),
   label: "Swap with {game.day.name_in(seat)}",
   keys: "{seat + 1}",
@@ -33,7 +35,7 @@ pub fn press(event: KeyEvent) {
   order = @listener.press(event, @commands) else return
   match order {
     :play(move) => game.play(move)
-    :skip => if game.is_acting_out { game.skip() }
+    :skip => if playback.is_acting_out { playback.skip() }
     :watch_again => game.watch_again()
   }
 }

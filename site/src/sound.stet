@@ -3,6 +3,7 @@ import browser
 import storage
 import ./art/music { Tune }
 import ./game
+import ./playback
 
 live muted = storage.slot("muted", false)
 pub live is_muted = @muted.value
@@ -17,12 +18,12 @@ pub fn toggle() { @muted.set(not @is_muted) }
 
 // A skip cuts the waits short.
 task accompany {
-  restart on game.act
+  restart on playback.act
 
-  if game.act == :driving { @has_driven = true }
-  if game.act == :waiting and not @has_driven { return }
+  if playback.act == :driving { @has_driven = true }
+  if playback.act == :waiting and not @has_driven { return }
   var elapsed = 0s
-  for tune in music.soundtrack(game.day, game.act) {
+  for tune in music.soundtrack(game.day, playback.act) {
     if tune.start > elapsed { await sleep(tune.start - elapsed) }
     elapsed = tune.start
     if not @is_muted { _ = await Speaker.play(tune) }

@@ -2,7 +2,9 @@
 // turns, the cover takes their place.
 import icons { Icon }
 import ../game
+import ../playback
 import ../rules/route { ends_in_check }
+import ../shown
 import ../words
 import ./skip { Skip }
 
@@ -13,25 +15,25 @@ live next_player = game.day.name_in(game.day.turn())
 pub view Controls() {
   // The next cover or turn is read from its top, however far the last one was scrolled.
   task rewind_news {
-    restart on game.watcher
+    restart on shown.watcher
 
     Window.scroll("news", 0, 0)
   }
 
   <section
     class="panel controls"
-    class.shared={game.watcher is none}
+    class.shared={shown.watcher is none}
     class.cover={game.is_covered}
-    aria-label={if game.watcher is none { "For everyone" } else { "Your move" }}
+    aria-label={if shown.watcher is none { "For everyone" } else { "Your move" }}
   >
     <div class="news">
       <div id="news" role="status"><News/></div>
-      if game.is_acting_out { <Skip/> }
+      if playback.is_acting_out { <Skip/> }
       if game.is_covered {
         <button class="uncover" autofocus on.click={game.uncover()}>"I'm {@next_player}"</button>
       }
     </div>
-    if game.watcher is not none {
+    if shown.watcher is not none {
       <MoveButton
         icon={icons.wind}
         label="Open window"
@@ -50,22 +52,22 @@ pub view Controls() {
 
 view News() {
   live route = game.day.ride.route
-  live next_leg = game.now.number + 1
+  live next_leg = shown.now.number + 1
 
-  if game.act == :driving {
+  if playback.act == :driving {
     <p class="recap">{words.under_way(@route, @next_leg)}</p>
   } else if game.is_covered {
     <h2>"Pass to {@next_player}"</h2>
   } else {
-    <p class="recap">{words.recap(game.day, game.now)}</p>
+    <p class="recap">{words.recap(game.day, shown.now)}</p>
   }
 
-  if game.act == :searching { <p>"Bag check!"</p> }
-  if words.false_alarm(game.day, game.now) is some(search) and game.act == :waiting {
+  if playback.act == :searching { <p>"Bag check!"</p> }
+  if words.false_alarm(game.day, shown.now) is some(search) and playback.act == :waiting {
     <p>{search}</p>
   }
-  if not game.is_acting_out {
-    if words.tip(game.day, game.now) is some(tip) { <p class="tip">{tip}</p> }
+  if not playback.is_acting_out {
+    if words.tip(game.day, shown.now) is some(tip) { <p class="tip">{tip}</p> }
     <p class="forecast" class.urgent={ends_in_check(@next_leg) or @route.is_dark(@next_leg)}>
       {words.forecast(@route, @next_leg)}
     </p>

@@ -4,6 +4,7 @@ import icons { Icon }
 import widgets/dialog
 import ../game
 import ../saves
+import ../shown
 import ../words
 import ./standings { Ranking }
 
@@ -45,7 +46,7 @@ view Results(on.close) {
   }
 
   <dialog.Dialog class="results" aria-label="Final results" on.close={on.close()}>
-    <h2 tabindex="-1" autofocus>{words.day_headline(game.day.players, game.standings)}</h2>
+    <h2 tabindex="-1" autofocus>{words.day_headline(game.day.players, shown.standings)}</h2>
     <Ranking/>
     if game.is_alone {
       <p class="note">"Your best day so far is ${saves.best_haul}."</p>

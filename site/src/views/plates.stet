@@ -3,6 +3,7 @@ import icons { Icon }
 import ../game
 import ../rules/conductor
 import ../rules/seats { Seat, seats }
+import ../shown
 import ../words
 
 pub view Plates() {
@@ -13,26 +14,26 @@ pub view Plates() {
 
 view Plate(seat: Seat) {
   live name = game.day.name_in(seat)
-  live is_mine = game.now.viewer == some(seat)
-  live is_suspect = conductor.likeliest(game.now.suspicion) == seat
+  live is_mine = shown.now.viewer == some(seat)
+  live is_suspect = conductor.likeliest(shown.now.suspicion) == seat
 
   <li class="plate" class.mine={@is_mine} class.suspect={@is_suspect}>
     <h2>{@name}</h2>
-    <p class="deed">{words.deed(game.now, seat)}</p>
-    <Gauge kind="smell" label="Smell" level={game.now.smell[seat]} most={120}/>
+    <p class="deed">{words.deed(shown.now, seat)}</p>
+    <Gauge kind="smell" label="Smell" level={shown.now.smell[seat]} most={120}/>
     <Gauge
       kind="suspicion"
       label={if @is_suspect { "Suspect!" } else { "Suspicion" }}
-      level={game.now.suspicion[seat]}
+      level={shown.now.suspicion[seat]}
       most={200}
     />
     if game.is_ride_over {
       <p class="holding">{game.day.ride.bag_at(seat)?.label else gone()}</p>
     } else if @is_mine {
-      <p class="holding">{game.now.bag_in(seat).label}</p>
+      <p class="holding">{shown.now.bag_in(seat).label}</p>
     } else {
-      if game.now.known[seat] is some(bag) { <p class="sr-only">"Has {words.priced(bag)}"</p> }
-      if game.watcher is none {
+      if shown.now.known[seat] is some(bag) { <p class="sr-only">"Has {words.priced(bag)}"</p> }
+      if shown.watcher is none {
         <div class="no-swap"></div>
       } else {
         <button

@@ -3,6 +3,7 @@
 import browser
 import icons { Icon }
 import ../game
+import ../playback
 
 // It's half a second, and a little more for the time that the screen takes to change.
 const shield_time = 550ms
@@ -13,14 +14,14 @@ data Spot { x: F64, y: F64, width: F64, height: F64 }
 var spot: Spot? = none
 
 task lower_shield {
-  run while not game.is_acting_out
+  run while not playback.is_acting_out
 
   await sleep(shield_time)
   @spot = none
 }
 
 pub view Skip() {
-  <button class="small" on.mount={await follow(element)} on.click={game.skip()}>
+  <button class="small" on.mount={await follow(element)} on.click={playback.skip()}>
     <Icon name={icons.fast_forward}/>"Skip"
   </button>
 }
@@ -35,7 +36,7 @@ fn follow(button: HTMLElement) {
 
 // A press on it doesn't take the focus, and a touch doesn't become a click however late it lifts.
 pub view Shield() {
-  if not game.is_acting_out and @spot is some(spot) {
+  if not playback.is_acting_out and @spot is some(spot) {
     <div
       class="shield"
       role="presentation"

@@ -1,26 +1,28 @@
 // The canvas, and the loop that paints it.
 import browser
 import icons { Icon }
+import ../art/film
 import ../art/layout
 import ../art/pen { Pen }
 import ../art/picture
-import ../art/film
 import ../art/scene { Scene }
 import ../game
+import ../playback
 import ../rules/seats { Seat }
+import ../shown
 
 // The seat that the pointer is over.
 var pointed_at: Seat? = none
 
 // Whoever gets the device next mustn't see who the last player was sizing up.
 task forget_aim {
-  restart on game.watcher
+  restart on shown.watcher
 
   @pointed_at = none
 }
 
 // The passenger that a click would swap with.
-live target = if game.can_move and @pointed_at != game.now.viewer { @pointed_at } else { none }
+live target = if game.can_move and @pointed_at != shown.now.viewer { @pointed_at } else { none }
 
 // Clicking a rival is only a short way to their Swap button, which is what a keyboard uses.
 pub view Stage() {
@@ -64,8 +66,8 @@ fn animate(canvas: HTMLCanvasElement) {
   pen = canvas.get_context("2d") else return
   loop {
     clock = await Window.next_frame() / 1000.0
-    var scene = film.frame(game.day, game.sightings, game.act, game.seconds_into_act())
-    if @target is some(seat) and game.now.viewer is some(own) { scene.aim(own, seat) }
+    var scene = film.frame(game.day, shown.sightings, playback.act, playback.seconds_into_act())
+    if @target is some(seat) and shown.now.viewer is some(own) { scene.aim(own, seat) }
     fit(canvas, pen)
     if Window.matches_media("(prefers-reduced-motion: reduce)") {
       picture.draw(pen, Scene { ..scene, traveled: 0.0 }, 0.0)

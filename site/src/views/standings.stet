@@ -1,5 +1,6 @@
 // Who has the most so far.
 import ../game
+import ../shown
 import ../words
 
 pub view Standings() {
@@ -11,8 +12,8 @@ pub view Standings() {
 
 pub view Ranking() {
   <ol class="ranking">
-    for standing in game.standings {
-      <li class.mine={game.watcher == some(standing.passenger)}>
+    for standing in shown.standings {
+      <li class.mine={shown.watcher == some(standing.passenger)}>
         <span class="place">"{standing.place}"</span>
         <span class="who">{game.day.players.label(standing.passenger)}</span>
         <small>{words.belongings(standing.haul)}</small>

@@ -5,6 +5,7 @@ import ../game
 import ../rules/route { ends_in_check, stop_names }
 import ../rules/seats { Seat, seats }
 import ../rules/sightings { Sighting }
+import ../shown
 
 const top = 18
 const row_height = 52
@@ -46,9 +47,9 @@ pub view Trail() {
         </text>
       }
       for leg in 0..stop_names.size { <Stop leg={leg}/> }
-      for seen in game.seen key seen.number { <Evidence seen={seen}/> }
+      for seen in shown.so_far key seen.number { <Evidence seen={seen}/> }
       if game.is_ride_over { <Truth/> }
-      for seen in game.seen key seen.number {
+      for seen in shown.so_far key seen.number {
         if seen.searched is some(seat) {
           <g class="search" transform="translate({column_x(seat)} {row_y(seen.number + 1) - 2})">
             <circle r="6"/>
@@ -63,7 +64,7 @@ pub view Trail() {
 
 view Stop(leg: Int) {
   live is_dark = game.day.ride.route.is_dark(leg)
-  live is_next = not game.is_ride_over and leg == game.now.number + 1
+  live is_next = not game.is_ride_over and leg == shown.now.number + 1
 
   <g
     class="stop"
@@ -104,7 +105,7 @@ view Evidence(seen: Sighting) {
 view Truth() {
   for number, leg in game.day.ride.legs key number {
     for seat in seats {
-      if leg.partners[seat] != game.sightings[number].partners[seat] {
+      if leg.partners[seat] != shown.sightings[number].partners[seat] {
         <path class="swap unseen" d={thread(number, seat, leg.partners[seat])}/>
       }
     }
