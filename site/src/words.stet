@@ -1,8 +1,9 @@
 // The sentences that tell the player what has happened, and what's coming.
 import ./rules/bags { Bag }
-import ./rules/day { Day, Standing }
+import ./rules/day { Day }
 import ./rules/hauls { Haul }
 import ./rules/players { Players }
+import ./rules/ranking { Standing }
 import ./rules/route { Route, ends_in_check, leg_count, stop_names }
 import ./rules/seats { Seat, seats }
 import ./rules/setup { Refusal, longest_name }

@@ -1,7 +1,8 @@
 // Plays out a leg. Each frame follows from the game and the time, so a leg can be skipped at any
 // point. Until the ride is over, the frames show only what's in the viewer's sightings.
 import ../rules/bags { Bag }
-import ../rules/day { Day, look_alike_to, watcher_cannot_tell }
+import ../rules/day { Day }
+import ../rules/hidden { look_alike_to, watcher_cannot_tell }
 import ../rules/passengers { Passenger }
 import ../rules/route { stop_names }
 import ../rules/seats { Seat, seats }

@@ -1,5 +1,6 @@
 // The tunes that go with each act, as plain values. sound.stet only plays them.
-import ../rules/day { Day, look_alike_to, watcher_cannot_tell }
+import ../rules/day { Day }
+import ../rules/hidden { look_alike_to, watcher_cannot_tell }
 import ../rules/passengers { Passenger }
 import ../rules/sightings { Sighting }
 import ../rules/swaps { no_swaps }

@@ -2,9 +2,9 @@
 import random
 import ./bags { Deal }
 import ./hauls { Haul }
-import ./hidden { look_alike }
 import ./passengers { Passenger }
 import ./players { Players }
+import ./ranking { Standing, is_ranking, ranked }
 import ./ride { Ride }
 import ./rivals
 import ./route { Route, has_a_tunnel_before_each_check, leg_count }
@@ -43,8 +43,6 @@ pub type Day {
     }
   }
   claim @ride.fate() == :aboard or @chosen == no_choices
-
-pub data Standing { key passenger: Passenger, place: Int, haul: Haul }
 
 pub fn Day.new(seed: Int, players: Players = Players {}) -> Day {
   claim result.players == players and result.chosen == no_choices
@@ -197,61 +195,15 @@ pub fn Day.play(edit self, move: Move) {
 
 // The leg's first roll is for the gust, and then everyone but the first player has one, from the
 // front. So no rival's roll depends on what another was thinking, or on who else is a person.
-fn Day.rival_dice(self, seat: Seat) -> random.Rng {
+internal fn Day.rival_dice(self, seat: Seat) -> random.Rng {
   rolls_before = if seat < @seat_of(:you) { 1 + seat } else { seat }
   dice_after(@seed, @ride_number, @ride.legs.size, rolls_before)
 }
 
-fn Day.rival_move(self, seat: Seat, rolls: random.Rng) -> Move {
+internal fn Day.rival_move(self, seat: Seat, rolls: random.Rng) -> Move {
   var rng = copy rolls
   rival = @passenger_in(seat)
   rivals.choose(rival, seat, @seen_by(rival), @ride.route, edit rng)
-}
-
-// Whether two days are on the same ride, and differ there only in what `watcher` can't see. Their
-// seeds needn't be the same.
-pub spec fn look_alike_to(a: Day, b: Day, watcher: Passenger?) -> Bool {
-  a.ride_number == b.ride_number and look_alike(a.ride, b.ride, a.viewpoint(watcher))
-}
-
-pub proof fn watcher_cannot_tell(a: Day, b: Day, watcher: Passenger?) {
-  require look_alike_to(a, b, watcher)
-  claim a.seen_by(watcher) == b.seen_by(watcher) and a.is_riding() == b.is_riding()
-
-  hidden.viewer_cannot_tell(a.ride, b.ride, a.viewpoint(watcher))
-}
-
-// So what the group is shown tells a player nothing that their own turn doesn't.
-pub proof fn group_is_shown_no_more(a: Day, b: Day, player: Passenger) {
-  require look_alike_to(a, b, player)
-  claim look_alike_to(a, b, none)
-}
-
-spec fn after_playing(day: Day, move: Move) -> Day {
-  var next = copy day
-  next.play(move)
-  next
-}
-
-// While another player has still to choose, nobody can tell which move was made.
-pub proof fn choice_stays_hidden(day: Day, one: Move, other: Move, watcher: Passenger?) {
-  require any seat in day.turn() + 1..seat_count { day.is_player_in(seat) }
-  claim if after_playing(day, one) returns a {
-    if after_playing(day, other) returns b { look_alike_to(a, b, watcher) and a.turn() == b.turn() }
-  }
-}
-
-// A rival makes the same move on any two days that look alike from their seat, given the same dice.
-// The seeds may differ, or a rival could find the durian by dealing the bags again. So may the
-// players, and the moves that they've chosen.
-pub proof fn rival_cannot_tell(a: Day, b: Day, seat: Seat, rng: random.Rng) {
-  require a.ride_number == b.ride_number and look_alike(a.ride, b.ride, seat)
-  claim a.rival_move(seat, rng) == b.rival_move(seat, rng)
-
-  // Nothing that has happened on the ride loads the dice.
-  claim if a.seed == b.seed { identical(a.rival_dice(seat), b.rival_dice(seat)) }
-
-  hidden.viewer_cannot_tell(a.ride, b.ride, seat)
 }
 
 // Does nothing in the middle of a ride, or after the last one.
@@ -318,51 +270,4 @@ pub fn Day.standings_before_ride(self) -> List<Standing> {
   claim every standing in result { standing.haul == @haul_before_ride(standing.passenger) }
 
   ranked(@earlier)
-}
-
-// Everyone is listed once, the richest first, in the place after all those who have more.
-spec fn is_ranking(standings: [Standing]) -> Bool {
-  standings.size == seat_count
-    and (every passenger: Passenger { standings.count(it => it.passenger == passenger) == 1 })
-    and (every n in 1..standings.size {
-      dollars(standings[n - 1].haul) >= dollars(standings[n].haul)
-    })
-    and every standing in standings {
-      standing.place == 1 + standings.count(it => dollars(it.haul) > dollars(standing.haul))
-    }
-}
-
-spec fn dollars(haul: Haul) -> Int { haul.shopping + 15 * haul.durians }
-
-// The richest comes first. Passengers who tie share a place.
-fn ranked(hauls: [Haul; seat_count]) -> List<Standing> {
-  claim is_ranking(result)
-  claim every standing in result { standing.haul == hauls[Int(standing.passenger)] }
-
-  standings = Passenger.all.map(passenger => {
-    haul = hauls[Int(passenger)]
-    Standing { passenger, place: 1 + hauls.count(other => other.total() > haul.total()), haul }
-  })
-
-  prove every n in 0..seat_count {
-    standings[n].haul == hauls[n] and standings[n].place == place_among(hauls, hauls[n])
-  }
-
-  sorted = standings.sorted_by(standing => standing.place)
-  prove every standing in sorted { standing.place == place_among(hauls, standing.haul) }
-  prove every n in 1..seat_count { dollars(sorted[n - 1].haul) >= dollars(sorted[n].haul) } by {
-    richer_is_higher(hauls, Int(sorted[n].passenger), sorted[n - 1].haul)
-  }
-
-  sorted
-}
-
-spec fn place_among(hauls: [Haul; seat_count], haul: Haul) -> Int {
-  1 + hauls.count(other => dollars(other) > dollars(haul))
-}
-
-proof fn richer_is_higher(hauls: [Haul; seat_count], n: Seat, other: Haul) {
-  claim if dollars(hauls[n]) > dollars(other) {
-    place_among(hauls, hauls[n]) < place_among(hauls, other)
-  }
 }

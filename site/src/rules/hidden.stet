@@ -1,7 +1,11 @@
-// What stays hidden. These proofs compare two rides, and nothing here runs.
+// What stays hidden. These proofs compare two rides, or two days, and nothing here runs.
+import random
+import ./day { Day }
+import ./passengers { Passenger }
 import ./ride { Leg, Ride }
 import ./seats { Seat, seat_count }
 import ./sightings { Viewer, known_before, remembers, reports, seen_from }
+import ./swaps { Move }
 
 // Whether two rides differ only in what `viewer` can't see. That's the bags that weren't in their
 // hands or searched, and what the others did in a tunnel.
@@ -104,4 +108,55 @@ spec fn are_sightings_of(seen: [sightings.Sighting], ride: Ride, viewer: Viewer)
 pub proof fn viewer_sees_the_rest(a: Ride, b: Ride, viewer: Viewer) {
   require a.route == b.route and seen_from(a, viewer) == seen_from(b, viewer)
   claim look_alike(a, b, viewer)
+}
+
+// From here on, the proofs compare two days. The first two only carry those above over to a day's
+// ride, for the page to use.
+
+// Whether two days are on the same ride, and differ there only in what `watcher` can't see. Their
+// seeds needn't be the same.
+pub spec fn look_alike_to(a: Day, b: Day, watcher: Passenger?) -> Bool {
+  a.ride_number == b.ride_number and look_alike(a.ride, b.ride, a.viewpoint(watcher))
+}
+
+pub proof fn watcher_cannot_tell(a: Day, b: Day, watcher: Passenger?) {
+  require look_alike_to(a, b, watcher)
+  claim a.seen_by(watcher) == b.seen_by(watcher) and a.is_riding() == b.is_riding()
+
+  viewer_cannot_tell(a.ride, b.ride, a.viewpoint(watcher))
+}
+
+// What the group is shown tells a player nothing that their own turn doesn't.
+pub proof fn group_is_shown_no_more(a: Day, b: Day, player: Passenger) {
+  require look_alike_to(a, b, player)
+  claim look_alike_to(a, b, none) and a.seen_by(none) == b.seen_by(none)
+
+  onlooker_knows_no_more(a.ride, b.ride, a.seat_of(player))
+}
+
+spec fn after_playing(day: Day, move: Move) -> Day {
+  var next = copy day
+  next.play(move)
+  next
+}
+
+// While another player has still to choose, nobody can tell which move was made.
+pub proof fn choice_stays_hidden(day: Day, one: Move, other: Move, watcher: Passenger?) {
+  require any seat in day.turn() + 1..seat_count { day.is_player_in(seat) }
+  claim if after_playing(day, one) returns a {
+    if after_playing(day, other) returns b { look_alike_to(a, b, watcher) and a.turn() == b.turn() }
+  }
+}
+
+// A rival makes the same move on any two days that look alike from their seat, given the same dice.
+// The seeds may differ, or a rival could find the durian by dealing the bags again. So may the
+// players, and the moves that they've chosen.
+pub proof fn rival_cannot_tell(a: Day, b: Day, seat: Seat, rng: random.Rng) {
+  require a.ride_number == b.ride_number and look_alike(a.ride, b.ride, seat)
+  claim a.rival_move(seat, rng) == b.rival_move(seat, rng)
+
+  // Nothing that has happened on the ride loads the dice.
+  claim if a.seed == b.seed { identical(a.rival_dice(seat), b.rival_dice(seat)) }
+
+  viewer_cannot_tell(a.ride, b.ride, seat)
 }
