@@ -13,12 +13,27 @@ import ./scene { Card, Figure, Scene }
 
 pub type Act = waiting | dealing | driving | searching
 
+// How long each act lasts. playback.stet sets its timers by these.
 pub const dealing_time = 1.2s
 pub const driving_time = 3.2s
 pub const searching_time = 3.2s
 
-// This many seconds into a search, the card is edge on, and its face begins to show.
-pub const bag_turned_over = 1.75
+// How far into a drive the bags set off, and how far into a search the conductor gives his verdict.
+// music.stet starts its tunes by these.
+pub const swap_cue = 1.6s
+pub const verdict_cue = 1.9s
+
+// A frame counts in seconds. These are the moments that several of its movements share.
+const deal_end = dealing_time.float_seconds()
+const drive_end = driving_time.float_seconds()
+const search_end = searching_time.float_seconds()
+const swap_start = swap_cue.float_seconds()
+const swap_end = 2.4
+const flip_start = 1.6
+const flip_end = verdict_cue.float_seconds()
+
+// Halfway through its flip, a searched card is edge on, and its face begins to show.
+pub const bag_turned_over = (flip_start + flip_end) / 2.0
 
 // `time` is the seconds since the act began.
 pub fn frame(day: Day, sightings: [Sighting], act: Act, time: F64) -> Scene {
@@ -83,9 +98,9 @@ fn dealing(day: Day, seen: Sighting, time: F64) -> Scene {
     edit card = now.cards[seat]
     card.x = mix(layout.width + 60.0, card.x, flight)
     card.tilt = 3.0 * (1.0 - flight)
-    card.face_up *= ramp(time, 0.85, 1.2)
+    card.face_up *= ramp(time, 0.85, deal_end)
     if time < 1.0 { card.bag = none }
-    now.figures[seat].smell *= ramp(time, 0.6, 1.2)
+    now.figures[seat].smell *= ramp(time, 0.6, deal_end)
   }
 
   now
@@ -94,11 +109,11 @@ fn dealing(day: Day, seen: Sighting, time: F64) -> Scene {
 // The windows open and the smell drifts first, and then the bags change hands.
 fn driving(day: Day, before: Sighting, after: Sighting, time: F64) -> Scene {
   (start, end) = (scene.waiting(day, before), scene.waiting(day, after))
-  var now = if time < 2.4 { start } else { end }
+  var now = if time < swap_end { start } else { end }
   now.sign = "Next: {stop_names[after.number]}"
-  now.traveled = mix(start.traveled, end.traveled, ramp(time, 0.0, 3.2))
+  now.traveled = mix(start.traveled, end.traveled, ramp(time, 0.0, drive_end))
   if after.is_dark { now.darkness = ramp(time, 0.0, 0.3) - ramp(time, 2.8, 3.1) }
-  now.conductor.x = mix(start.conductor.x, end.conductor.x, ramp(time, 2.2, 3.2))
+  now.conductor.x = mix(start.conductor.x, end.conductor.x, ramp(time, 2.2, drive_end))
   for seat in seats {
     now.figures[seat].smell =
       mix(start.figures[seat].smell, end.figures[seat].smell, ramp(time, 0.4, 1.4))
@@ -124,9 +139,9 @@ fn act_out(edit figure: Figure, seen: Sighting, seat: Seat, time: F64) {
       figure.window = ramp(time, 0.2, 0.6) - ramp(time, 2.6, 3.0)
     }
     some(:swap(target)) => {
-      stretch = ramp(time, 0.8, 1.4) - ramp(time, 1.6, 2.4)
+      stretch = ramp(time, 0.8, 1.4) - ramp(time, swap_start, swap_end)
       figure.gaze = F64(target - seat).sign()
-      figure.mood = if partner != target and time > 1.6 { :glum } else { :sly }
+      figure.mood = if partner != target and time > swap_start { :glum } else { :sly }
       if stretch > 0.0 {
         figure.pose = :reaching(
           mix(seat_x(seat), seat_x(target), stretch) + figure.gaze * mix(39.0, -39.0, stretch)
@@ -145,14 +160,15 @@ fn act_out(edit figure: Figure, seen: Sighting, seat: Seat, time: F64) {
 // A card is turned face down, crosses the bus, and is turned up if it has come to the viewer. The
 // two cards in a swap pass above and below each other.
 fn passed(from: Card, to: Card, time: F64) -> Card {
-  part = ramp(time, 1.6, 2.4)
+  part = ramp(time, swap_start, swap_end)
   arc = 4.0 * part * (1.0 - part)
   Card {
     x: mix(from.x, to.x, part),
     y: card_y + arc * if to.x > from.x { -80.0 } else { 36.0 },
     tilt: 0.3 * arc * (to.x - from.x).sign(),
     bag: if part < 1.0 { from.bag } else { to.bag },
-    face_up: from.face_up * (1.0 - ramp(time, 1.3, 1.6)) + to.face_up * ramp(time, 2.4, 2.8),
+    face_up: from.face_up * (1.0 - ramp(time, 1.3, swap_start))
+      + to.face_up * ramp(time, swap_end, 2.8),
   }
 }
 
@@ -165,19 +181,19 @@ fn searching(day: Day, seen: Sighting, time: F64) -> Scene {
 
 // `found` is none until the card has been turned over.
 fn search_of(take now: Scene, seat: Seat, found: Bag?, time: F64) -> Scene {
-  handed_back = if found is some(:durian) { 0.0 } else { ramp(time, 2.8, 3.2) }
+  handed_back = if found is some(:durian) { 0.0 } else { ramp(time, 2.8, search_end) }
   taken = ramp(time, 0.5, 1.0) - handed_back
 
   edit card = now.cards[seat]
   card.x = mix(card.x, now.conductor.x, taken)
   card.y = mix(card_y, searched_card_y, taken)
-  card.face_up = max(card.face_up, ramp(time, 1.6, 1.9) - handed_back)
+  card.face_up = max(card.face_up, ramp(time, flip_start, flip_end) - handed_back)
   if found is not none { card.bag = found }
 
   now.conductor.is_holding_card = taken > 0.95
   now.conductor.says = "Bag check!"
   now.figures[seat].mood = :alarmed
-  if found is some(bag) and time >= 1.9 {
+  if found is some(bag) and time >= flip_end {
     now.conductor.says = verdict(bag)
     if bag != :durian { now.figures[seat].mood = :sly }
   }

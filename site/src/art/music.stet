@@ -4,20 +4,27 @@ import ../rules/hidden { look_alike_to, watcher_cannot_tell }
 import ../rules/passengers { Passenger }
 import ../rules/sightings { Sighting }
 import ../rules/swaps { no_swaps }
-import ./film { Act, bag_turned_over }
+import ./film { Act, bag_turned_over, swap_cue, verdict_cue }
 
 pub type Voice = pure | reedy
 
-// `start` is the time into the act, and matches the film's. `pitches` are in hertz, and `gap` is
-// the seconds from one to the next.
+// `start` is the time into the act. `pitches` are in hertz, and `gap` is the seconds from one to
+// the next.
 pub data Tune { start: Duration = 0s, pitches: List<F64>, gap: F64, voice: Voice }
 
 const shuffle = Tune { pitches: [392.0, 440.0, 494.0, 587.0, 659.0], gap: 0.1, voice: :pure }
 const bell = Tune { pitches: [1319.0, 1319.0], gap: 0.16, voice: :pure }
-const rustle = Tune { start: 1.6s, pitches: [330.0, 440.0, 587.0], gap: 0.06, voice: :reedy }
+const rustle = Tune { start: swap_cue, pitches: [330.0, 440.0, 587.0], gap: 0.06, voice: :reedy }
 const whistle = Tune { pitches: [1760.0, 1976.0, 1760.0, 1976.0, 1760.0], gap: 0.05, voice: :pure }
-const groan = Tune { start: 1.9s, pitches: [311.0, 294.0, 277.0, 208.0], gap: 0.2, voice: :reedy }
-const relief = Tune { start: 1.9s, pitches: [392.0, 523.0], gap: 0.2, voice: :reedy }
+
+const groan = Tune {
+  start: verdict_cue,
+  pitches: [311.0, 294.0, 277.0, 208.0],
+  gap: 0.2,
+  voice: :reedy,
+}
+
+const relief = Tune { start: verdict_cue, pitches: [392.0, 523.0], gap: 0.2, voice: :reedy }
 
 const fanfare = Tune {
   pitches: [523.0, 659.0, 784.0, 1047.0, 784.0, 1047.0],

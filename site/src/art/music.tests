@@ -52,3 +52,7 @@ test "a friend's getaway gets the fanfare and the confetti too" {
     expect film.frame(day, day.seen_by(none), :waiting, 1.0).has_confetti == (count == 4)
   }
 }
+
+test "the rustle comes as the bags set off, and the groan or the relief with the verdict" {
+  expect [rustle, groan, relief].map(tune => tune.start) == [1.6s, 1.9s, 1.9s]
+}
