@@ -1,4 +1,5 @@
-// The sentences that tell the player what has happened, and what's coming.
+// The sentences that say what has happened, and what's coming. `seen` is the latest sighting of
+// whoever is looking, who may be a player or an onlooker.
 import ./rules/bags { Bag }
 import ./rules/day { Day }
 import ./rules/hauls { Haul }
@@ -57,7 +58,7 @@ pub fn recap(day: Day, seen: Sighting) -> Text {
   }
 }
 
-// What's going on while the player waits for the bus to reach the next stop.
+// What's going on until the bus reaches the next stop.
 pub fn under_way(route: Route, leg: Int) -> Text {
   if route.is_dark(leg) { "Into the tunnel…" } else { "On to {stop_names[leg]}…" }
 }

@@ -10,7 +10,7 @@ import ./scenery
 
 const confetti_colors = ["#ffc63d", "#c6f03c", "#f28fb1", "#7cc8e8", "#ffffff"]
 
-// All that shows is the lamps, everyone's eyes, and the cards that the player has a hand on.
+// All that shows is the lamps, everyone's eyes, and the cards that the viewer has a hand on.
 pub fn draw_tunnel(pen: Pen, scene: Scene, clock: F64) {
   at(pen, 0.0, 0.0, () => {
     pen.global_alpha = scene.darkness

@@ -70,15 +70,15 @@ pub spec fn agree_until_search(a: [Sighting], b: [Sighting]) -> Bool {
 pub proof fn frame_cannot_foretell(
   a: Day,
   b: Day,
-  seen_in_a: [Sighting],
-  seen_in_b: [Sighting],
+  sightings_in_a: [Sighting],
+  sightings_in_b: [Sighting],
   act: Act,
   time: F64,
 ) {
-  require a.ride_number == b.ride_number and agree_until_search(seen_in_a, seen_in_b)
+  require a.ride_number == b.ride_number and agree_until_search(sightings_in_a, sightings_in_b)
   require act == :driving or (act == :searching and time < bag_turned_over)
-  claim if frame(a, seen_in_a, act, time) returns in_a {
-    if frame(b, seen_in_b, act, time) returns in_b { identical(in_a, in_b) }
+  claim if frame(a, sightings_in_a, act, time) returns in_a {
+    if frame(b, sightings_in_b, act, time) returns in_b { identical(in_a, in_b) }
   }
 }
 
@@ -117,7 +117,7 @@ fn driving(day: Day, before: Sighting, after: Sighting, time: F64) -> Scene {
   for seat in seats {
     now.figures[seat].smell =
       mix(start.figures[seat].smell, end.figures[seat].smell, ramp(time, 0.4, 1.4))
-    if 0.2 < time < 3.0 { act_out(edit now.figures[seat], after, seat, time) }
+    if 0.2 < time < 3.0 { pose(edit now.figures[seat], after, seat, time) }
     if after.partners[seat] != seat {
       now.cards[seat] = passed(start.cards[after.partners[seat]], end.cards[seat], time)
     }
@@ -126,7 +126,8 @@ fn driving(day: Day, before: Sighting, after: Sighting, time: F64) -> Scene {
   now
 }
 
-fn act_out(edit figure: Figure, seen: Sighting, seat: Seat, time: F64) {
+// Shows a passenger making their move, as far as it was seen.
+fn pose(edit figure: Figure, seen: Sighting, seat: Seat, time: F64) {
   is_talking = 1.4 < time < 2.8
   partner = seen.partners[seat]
   match seen.moves[seat] {

@@ -4,7 +4,7 @@ import ./day { Day }
 import ./passengers { Passenger }
 import ./ride { Leg, Ride }
 import ./seats { Seat, seat_count }
-import ./sightings { Viewer, known_before, remembers, reports, seen_from }
+import ./sightings { Sighting, Viewer, known_before, remembers, reports, seen_from }
 import ./swaps { Move }
 
 // Whether two rides differ only in what `viewer` can't see. That's the bags that weren't in their
@@ -80,8 +80,8 @@ proof fn same_sighting(
   a: Ride,
   b: Ride,
   viewer: Viewer,
-  in_a: [sightings.Sighting],
-  in_b: [sightings.Sighting],
+  in_a: [Sighting],
+  in_b: [Sighting],
   n: Int,
 ) {
   require look_alike(a, b, viewer) and 0 <= n < a.legs.size
@@ -96,10 +96,10 @@ proof fn same_sighting(
   prove in_a[n].moves == in_b[n].moves
 }
 
-spec fn are_sightings_of(seen: [sightings.Sighting], ride: Ride, viewer: Viewer) -> Bool {
-  seen.size == ride.legs.size and every n in 0..seen.size {
-    reports(seen[n], ride, n, viewer)
-      and remembers(seen[n], known_before(seen, n), ride.legs[n], viewer)
+spec fn are_sightings_of(sightings: [Sighting], ride: Ride, viewer: Viewer) -> Bool {
+  sightings.size == ride.legs.size and every n in 0..sightings.size {
+    reports(sightings[n], ride, n, viewer)
+      and remembers(sightings[n], known_before(sightings, n), ride.legs[n], viewer)
   }
 }
 

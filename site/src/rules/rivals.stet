@@ -25,15 +25,15 @@ data Outlook {
 pub fn choose(
   rival: Passenger,
   seat: Seat,
-  seen: [Sighting],
+  sightings: [Sighting],
   route: Route,
   edit rng: random.Rng,
 ) -> Move {
-  leg = seen.size
+  leg = sightings.size
   outlook = Outlook {
     seat,
-    now: seen.last() else panic("boarding is always seen"),
-    hunch: hunch_from(seen),
+    now: sightings.last() else panic("boarding is always seen"),
+    hunch: hunch_from(sightings),
     is_dark: route.is_dark(leg),
     is_check: ends_in_check(leg),
     is_last: leg == leg_count,
@@ -85,10 +85,10 @@ fn Outlook.urge_without_durian(self, move: Move, bag: Bag) -> F64 {
   }
 }
 
-fn hunch_from(seen: [Sighting]) -> Hunch {
+fn hunch_from(sightings: [Sighting]) -> Hunch {
   var hunch: Hunch = [0.2; seat_count]
-  for number, sighting in seen {
-    weighed = by_seat(seat => hunch[seat] * evidence(seen, number, seat))
+  for number, sighting in sightings {
+    weighed = by_seat(seat => hunch[seat] * evidence(sightings, number, seat))
     hunch = swaps.swapped(normalized(weighed), sighting.partners)
     if sighting.is_dark { hunch = by_seat(seat => 0.6 * hunch[seat] + 0.08) }
     hunch = with_certainty(hunch, sighting.known)
@@ -99,13 +99,13 @@ fn hunch_from(seen: [Sighting]) -> Hunch {
 
 // Fresh smell counts against a seat. So does clinging to a bag or opening a window, which is what
 // makes it worth bluffing.
-fn evidence(seen: [Sighting], number: Int, seat: Seat) -> F64 {
-  move = seen[number].moves[seat]
+fn evidence(sightings: [Sighting], number: Int, seat: Seat) -> F64 {
+  move = sightings[number].moves[seat]
 
   // Stet 56's JavaScript takes `move == some(Move.window)` to be true of any move, so this uses
   // `is`.
-  level = F64(seen[number].smell[seat]) * if move is some(:window) { 4.0 } else { 1.0 }
-  lingering = if number == 0 { 0.0 } else { 0.6 * F64(seen[number - 1].smell[seat]) }
+  level = F64(sightings[number].smell[seat]) * if move is some(:window) { 4.0 } else { 1.0 }
+  lingering = if number == 0 { 0.0 } else { 0.6 * F64(sightings[number - 1].smell[seat]) }
   looks_guilty = move is some(:stay) or move is some(:window)
   (2.0 + max(level - lingering, 0.0)) * if looks_guilty { 1.6 } else { 1.0 }
 }

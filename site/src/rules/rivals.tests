@@ -30,10 +30,10 @@ test "clinging to an innocent bag draws a rival's eye" {
 // How many of 500 first moves in the front seat are of a kind.
 fn tally(rival: Passenger, tunnels: List<Int>, is_kind: fn(Move) -> Bool) -> Int {
   ride = boarded(tunnels)
-  seen = seen_from(ride, 0)
+  sightings = seen_from(ride, 0)
   var rng = random.new(7)
   List
-    .filled_by(500, _ => choose(rival, 0, seen, ride.route, edit rng))
+    .filled_by(500, _ => choose(rival, 0, sightings, ride.route, edit rng))
     .count(move => is_kind(move))
 }
 

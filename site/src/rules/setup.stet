@@ -42,8 +42,8 @@ fn is_same(a: Str, b: Str) -> Bool { key_of(a) == key_of(b) }
 // A name as it's compared. The unseen characters go first, since one can stand between two spaces,
 // or between a letter and its accent.
 fn key_of(name: Str) -> Text {
-  seen = unicode.split_where(name, unicode.is_default_ignorable).join("")
-  unicode.name_key(unicode.words(seen).join(" "))
+  visible = unicode.split_where(name, unicode.is_default_ignorable).join("")
+  unicode.name_key(unicode.words(visible).join(" "))
 }
 
 // This is none if the field was left blank.

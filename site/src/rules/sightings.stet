@@ -127,10 +127,10 @@ spec fn is_partner(leg: Leg, seat: Seat, viewer: Viewer) -> Bool {
   viewer is some(own) and seat == leg.partners[own]
 }
 
-pub spec fn known_before(seen: [Sighting], n: Int) -> Known {
-  require 0 <= n <= seen.size
+pub spec fn known_before(sightings: [Sighting], n: Int) -> Known {
+  require 0 <= n <= sightings.size
 
-  if n == 0 { nothing_known } else { seen[n - 1].known }
+  if n == 0 { nothing_known } else { sightings[n - 1].known }
 }
 
 spec fn is_true_of(known: Known, leg: Leg) -> Bool {

@@ -1,4 +1,4 @@
-// The rules, for the player.
+// The rules, as the page explains them.
 import widgets/dialog
 import widgets/shortcuts
 import ../game
