@@ -1,4 +1,9 @@
 @import "stet/look";
+@import "tailwindcss/theme";
+@import "./layouts.css";
+
+/* Tailwind is here only so that layouts.css can name its queries. None of its styles are used. */
+@theme { --*: initial }
 
 @palette { color: #17707a; gray: warm }
 
@@ -18,31 +23,29 @@ html, body { background: var(--paper) }
 :where(.page) :is(h1, h2, p) { margin: 0 }
 
 /* The masthead and the game share the window's height, and only the aside runs on below it. So the
-   focus never has to scroll the page. The bus gets the height that the plates and the fullest panel
-   leave, and news that still doesn't fit scrolls in its own box. */
+   focus never has to scroll the page. The bus gets the height that the rest leave, and news that
+   still doesn't fit scrolls in its own box. Each layout works out these three:
+
+   --height      The window's, but no less than the least in which README.md promises a fit.
+   --bus-height  The most that the stage may take. The picture loses sky and road to fit it.
+   --bus-shape   How many times wider than that the stage may be. The picture is 1100 units by 540,
+                 and about 440 of those have to show, to keep the bus from its sign to its wheels. */
 .page {
   --height: max(100dvh, 550px);
-  --bus-height: calc(var(--height) - 400px);
+  --bus-shape: 2.5;  /* 1100 by 440 */
+  --chart-width: 296px;
+  --gutter: 16px;
   display: grid;
-  grid-template: auto minmax(0, max-content) / minmax(0, 1fr) 296px;
+  grid-template-columns: minmax(0, 1fr) var(--chart-width);
   align-content: start;
   height: var(--height);
-  gap: 10px 16px;
-  max-width: clamp(1080px, (100dvh - 345px) * 2.04 + 344px, 1560px);
+  gap: 10px var(--gutter);
   margin-inline: auto;
-  padding: 10px 16px 4px;
 }
 
-main {
-  container-type: inline-size;
-  display: flex;
-  flex-direction: column;
-  justify-self: center;
-  width: min(100%, var(--bus-height) * 2.5);
-  outline: none;
-}
+main { container-type: inline-size; justify-self: center; outline: none }
 
-/* If the player is down at the chart when a button takes the focus, the page comes all the way up. */
+/* If the page is down at the chart when a button takes the focus, it comes all the way up. */
 main > .panel button { scroll-margin-top: 200dvh }
 
 aside { display: grid; align-self: start; gap: 10px; padding-bottom: 16px }
@@ -56,43 +59,73 @@ button[aria-disabled="true"] { opacity: 0.5; cursor: default }
 .toast { margin: 0; padding: 0 0 0 10px; border-radius: 6px; background: var(--gold); color: #2b2118; font-size: 0.8rem; line-height: 1.15 }
 .toast button { width: 40px; height: 32px; min-height: 0; margin: 0; color: inherit }
 
-@media (width < 1000px) {
+@variant upright {
+  main { display: flex; flex-direction: column; width: min(100%, var(--bus-height) * var(--bus-shape)) }
+}
+
+/* The page grows wider until the whole picture would fill the height that's usually left for it. */
+@variant desktop {
   .page {
-    --bus-height: calc(var(--height) - 410px);
-    grid-template: auto minmax(0, max-content) 0 / minmax(0, 1fr);
-    padding-bottom: 0;
+    --fullest-rest: 400px;  /* The height of the masthead, the plates and the panel, at their fullest. */
+    --usual-rest: 345px;  /* The same, with short names and little news. */
+    --picture-shape: 2.04;  /* 1100 by 540 */
+    --beside-bus: calc(var(--chart-width) + 3 * var(--gutter));
+    --bus-height: calc(var(--height) - var(--fullest-rest));
+    grid-template-rows: auto minmax(0, max-content);
+    max-width: clamp(1080px, (100dvh - var(--usual-rest)) * var(--picture-shape) + var(--beside-bus), 1560px);
+    padding: 10px var(--gutter) 4px;
   }
-
-  aside { grid-template-columns: repeat(auto-fit, minmax(280px, 1fr)); align-items: start }
 }
 
-@media (width < 700px) {
-  .page { --bus-height: calc(var(--height) * 0.36); padding: 8px 8px 0 }
-  main { width: min(100%, var(--bus-height) * 1.82) }
+/* From here on, the chart's row has no height, so that it takes none from the game. */
+@variant tablet {
+  .page {
+    --fullest-rest: 410px;  /* As on a desktop, and a little more for the tagline's second row. */
+    --bus-height: calc(var(--height) - var(--fullest-rest));
+    grid-template-rows: auto minmax(0, max-content) 0;
+    padding: 10px var(--gutter) 0;
+  }
 }
 
-@media (height < 740px) and (width < 1000px) {
-  .page { row-gap: 4px; padding-top: 2px }
+@variant phone {
+  .page {
+    --bus-height: calc(var(--height) * 0.36);
+    --bus-shape: 1.82;  /* 800 by 440, since only the seats show. */
+    grid-template-rows: auto minmax(0, max-content) 0;
+    padding: 8px 8px 0;
+  }
 }
 
-/* In a window that's short and wide, the moves go beside the bus. */
-@media (height < 680px) and (width >= 560px) and (orientation: landscape) {
+/* The bus leaves the plates their full height if it can, and squeezes them before it gets too small. */
+@variant sideways {
   .page {
     --height: max(100dvh, 270px);
-    --bus-height: clamp(var(--height) - 188px, 160px, var(--height) - 130px);
+    --roomy-rest: 188px;  /* The height of the masthead and the plates, with room to spare. */
+    --tightest-rest: 130px;  /* The least that they need. */
+    --small-bus: 160px;
+    --bus-height: clamp(var(--height) - var(--roomy-rest), var(--small-bus), var(--height) - var(--tightest-rest));
     grid-template-rows: auto minmax(0, max(340px, 45vw)) 0;
     max-width: 1560px;
-    row-gap: 4px;
     padding: 2px 8px 0;
   }
 
   main {
+    --panel-width: clamp(200px, 31vw, 270px);
     display: grid;
-    grid-template: minmax(0, max-content) 1fr / minmax(0, calc(var(--bus-height) * 2.5)) minmax(clamp(200px, 31vw, 270px), 1fr);
+    grid-template: minmax(0, max-content) 1fr / minmax(0, calc(var(--bus-height) * var(--bus-shape))) minmax(var(--panel-width), 1fr);
     column-gap: 8px;
     margin-bottom: 2px;
     width: 100%;
   }
 
   main > .panel { grid-area: 1 / 2 / span 2; contain: size }
+}
+
+@variant chart-below {
+  .page { grid-template-columns: minmax(0, 1fr) }
+  aside { grid-template-columns: repeat(auto-fit, minmax(280px, 1fr)); align-items: start }
+}
+
+@variant no-tagline {
+  .page { row-gap: 4px; padding-top: 2px }
 }

@@ -5,6 +5,6 @@ input, select { width: 100% }
 .reason { margin-top: 4px; color: var(--alarm); font-size: 0.85rem; line-height: 1.25 }
 footer { grid-column: 1 / -1; display: flex; justify-content: end; gap: 8px }
 
-@media (height < 500px) and (width >= 560px) {
+@variant flat-form {
   .lineup { width: 46rem; padding-block: 14px }
 }
