@@ -33,5 +33,13 @@
 @custom-variant no-tagline { @variant short:chart-below, sideways { @slot; } }
 @custom-variant ride-under-title { @variant short { @media (width < 560px) { @slot; } } }
 
+/* The game is as wide as the bus, or sideways as the bus and the panel together. An upright one is
+   narrow or wide. A narrow game's plates shrink with it, and its panel is stacked. */
+@custom-variant narrow-game { @variant upright { @container (width < 620px) { @slot; } } }
+@custom-variant wide-game { @variant upright { @container (width >= 620px) { @slot; } } }
+
+/* The plates and "Watch again" have smaller type. */
+@custom-variant small-labels (@container (width < 860px));
+
 /* The "Players" form spreads out, so that it needs fewer rows. */
 @custom-variant flat-form (@media (height < 500px) and (width >= 560px));

@@ -40,17 +40,11 @@ button:hover { filter: brightness(1.12) }
 .holding { display: grid; place-items: center; font-size: 0.85rem; text-transform: capitalize }
 .suspicion { margin-bottom: 3px }
 
-@media (width < 700px) {
+@variant phone {
   .plates { padding: 2px 0 6px }
 }
 
-@container (width < 860px) {
-  .plate { padding-inline: 5px; font-size: 0.7rem }
-  h2 { font-size: 0.85rem }
-  .holding { font-size: 0.75rem }
-}
-
-@container (width < 620px) {
+@variant narrow-game {
   .plate { margin: 0 2px; padding: 6px 3px 4px; font-size: min(2.7cqw, 0.7rem) }
   h2 { font-size: min(3.1cqw, 0.85rem) }
   .deed { min-height: 2.5em }
@@ -59,7 +53,8 @@ button:hover { filter: brightness(1.12) }
   button { gap: 2px; font-size: min(3.7cqw, 0.75rem) }
 }
 
-@media (height < 680px) and (width >= 560px) and (orientation: landscape) {
+/* Here the plates shrink with their own row, which is only part of the game's width. */
+@variant sideways {
   .plates { container-type: inline-size; align-content: start; padding: 0 13.636% 4px }
   .plate { gap: 2px; margin: 0 1px; padding: 4px 3px 3px; font-size: min(2.6cqw, 0.7rem) }
   h2 { font-size: min(3cqw, 0.85rem) }
@@ -70,7 +65,13 @@ button:hover { filter: brightness(1.12) }
   button { gap: 2px; font-size: min(3.4cqw, 0.75rem) }
 }
 
-@media (height < 340px) {
+@variant wide-game:small-labels {
+  .plate { padding-inline: 5px; font-size: 0.7rem }
+  h2 { font-size: 0.85rem }
+  .holding { font-size: 0.75rem }
+}
+
+@variant shortest {
   .plates { padding-bottom: 2px }
   .plate { gap: 1px; padding-block: 2px; line-height: 1.15 }
   .track { height: 3px }

@@ -4,8 +4,6 @@
   display: flex;
   flex: none;
   flex-direction: column;
-  justify-content: center;
-  max-height: var(--bus-height);
   overflow: hidden;
   border-radius: 16px 16px 0 0;
   background: #4a4550;
@@ -27,25 +25,32 @@ canvas { display: block; width: 100%; aspect-ratio: 1100 / 540 }
 
 .again:hover { background: var(--gold-wash) }
 
-@container (width < 860px) {
-  .again { top: 4px; right: 4px; padding-inline: 8px; font-size: 0.75rem }
-  .again :global(svg) { display: none }
-}
-
-/* A short phone does without most of the sky and the road, so a taller button would cover what the
-   conductor says at an ending. */
-@media (height < 740px) and (width < 700px) {
-  .stage { max-height: min(var(--bus-height), 60cqw) }
-  .again { top: 2px; height: 24px; min-height: 0; padding-block: 0 }
+@variant upright {
+  .stage { justify-content: center; max-height: var(--bus-height) }
 }
 
 /* A phone shows only the 800 units that the seats take up. */
-@media (width < 700px) {
+@variant phone {
   .picture { width: 137.5%; margin-left: -18.75% }
 }
 
 /* Beside the moves, it shows the whole bus, and the plates cover as much of the road as they need. */
-@media (height < 680px) and (width >= 560px) and (orientation: landscape) {
-  .stage { justify-content: start; max-height: none }
-  .picture { width: auto; margin: -4% 0 0 }
+@variant sideways {
+  .stage { justify-content: start }
+  .picture { margin-top: -4% }
+}
+
+@variant small-labels {
+  .again { top: 4px; right: 4px; padding-inline: 8px; font-size: 0.75rem }
+  .again :global(svg) { display: none }
+}
+
+/* A short phone does without most of the sky and the road. */
+@variant phone:short {
+  .stage { max-height: min(var(--bus-height), 60cqw) }
+}
+
+/* With so little sky, a taller button would cover what the conductor says at an ending. */
+@variant slim:short {
+  .again { top: 2px; height: 24px; min-height: 0; padding-block: 0 }
 }
