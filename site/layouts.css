@@ -41,5 +41,19 @@
 /* The plates and "Watch again" have smaller type. */
 @custom-variant small-labels (@container (width < 860px));
 
+/* The panel's words share a row with its buttons, and so get smaller as a wide game narrows. */
+@custom-variant tight-moves (@container (620px <= width < 920px));
+@custom-variant tight-ending (@container (620px <= width < 760px));
+@custom-variant tightest-moves (@container (620px <= width < 720px));
+
+/* Below this height, the group's panel doesn't grow with its news. */
+@custom-variant capped-news (@media (height < 844px));
+
+/* The moves give up their hints to the news. Sideways, that happens only in the shortest windows. */
+@custom-variant no-hints {
+  @variant shortest { @slot; }
+  @variant upright { @media (height < 640px) { @slot; } }
+}
+
 /* The "Players" form spreads out, so that it needs fewer rows. */
 @custom-variant flat-form (@media (height < 500px) and (width >= 560px));

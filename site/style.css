@@ -117,8 +117,6 @@ button[aria-disabled="true"] { opacity: 0.5; cursor: default }
     margin-bottom: 2px;
     width: 100%;
   }
-
-  main > .panel { grid-area: 1 / 2 / span 2; contain: size }
 }
 
 @variant chart-below {
@@ -128,4 +126,31 @@ button[aria-disabled="true"] { opacity: 0.5; cursor: default }
 
 @variant no-tagline {
   .page { row-gap: 4px; padding-top: 2px }
+}
+
+/* The game's panel holds either the moves or a ride's ending, and is sized here for both. */
+.controls, .outcome { gap: 10px }
+.controls h2, .outcome h2 { font-size: 1.35rem; font-weight: 800 }
+
+@variant upright {
+  .controls, .outcome { min-height: 104px; margin-top: 10px }
+}
+
+@variant sideways {
+  .controls, .outcome { grid-area: 1 / 2 / span 2; contain: size }
+  .controls { min-height: 0 }
+  .outcome { min-height: 84px }
+}
+
+@variant upright:short {
+  .controls, .outcome { min-height: 84px }
+}
+
+@variant upright:shorter {
+  .controls, .outcome { margin-top: 4px }
+}
+
+@variant shorter {
+  .controls, .outcome { gap: 6px }
+  .controls h2, .outcome h2 { font-size: 1.1rem }
 }

@@ -1,14 +1,6 @@
-.controls {
-  display: grid;
-  grid-template: minmax(0, 1fr) / minmax(0, 1fr) 168px 168px;
-  align-items: center;
-  gap: 10px;
-  min-height: 104px;
-  margin-top: 10px;
-  padding: 10px 10px 10px 18px;
-}
-
-.news { display: flex; align-items: center; align-self: stretch; gap: 14px; line-height: 1.35 }
+/* style.css sizes the panel, and this sheet arranges what's in it. */
+.controls { display: grid }
+.news { display: flex; align-self: stretch; gap: 14px; line-height: 1.35 }
 #news { max-height: 100%; overflow: hidden auto; overflow-wrap: anywhere }
 .recap { font-size: 1.05rem; font-weight: 700 }
 .forecast { color: var(--muted-foreground) }
@@ -18,7 +10,6 @@
   flex-direction: column;
   gap: 3px;
   height: auto;
-  min-height: 80px;
   padding: 6px 10px;
   border: 0;
   background: var(--primary);
@@ -31,17 +22,12 @@
 .move strong { display: flex; align-items: center; gap: 6px; font-size: 1rem }
 .move small { color: inherit; font-size: 0.76rem; font-weight: 400 }
 
-/* The cover's button is never where a move's button was, so a second tap on that misses it. */
-.shared .news { grid-column: 1 / -1; justify-content: space-between }
-.cover .news { flex-direction: row-reverse; justify-content: start; gap: 18px }
-h2 { font-size: 1.35rem; font-weight: 800 }
-
 .uncover {
   display: block;
   flex: none;
   height: auto;
   min-width: 9rem;
-  max-width: min(100%, 20rem);
+  max-width: 100%;
   min-height: 56px;
   overflow: hidden;
   border: 0;
@@ -53,63 +39,81 @@ h2 { font-size: 1.35rem; font-weight: 800 }
   white-space: nowrap;
 }
 
-@media (width < 700px) {
-  .recap { font-size: 1rem }
-  .news { line-height: 1.25 }
+/* The panel has one of three arrangements. In each, the cover's button is never where a move's
+   button was, so a second tap on that misses it. */
+
+/* The news and the two moves are in one row. */
+@variant wide-game {
+  .controls { grid-template: minmax(0, 1fr) / minmax(0, 1fr) 168px 168px; align-items: center; padding: 10px 10px 10px 18px }
+  .news { align-items: center }
+  .move { min-height: 80px }
+  .shared .news { grid-column: 1 / -1; justify-content: space-between }
+  .cover .news { flex-direction: row-reverse; justify-content: start; gap: 18px }
+  .uncover { max-width: min(100%, 20rem) }
+
+  @variant short {
+    .controls { padding-block: 6px }
+    .move { min-height: 68px }
+  }
+
+  @variant short, tight-moves {
+    .controls { grid-template-columns: minmax(0, 1fr) 150px 128px }
+  }
+
+  @variant tightest-moves {
+    .controls { grid-template-columns: minmax(0, 1fr) 140px 104px; gap: 6px; padding: 6px 6px 6px 12px }
+  }
 }
 
-@media (height < 740px) {
-  .controls { grid-template-columns: minmax(0, 1fr) 150px 128px; min-height: 84px; padding-block: 6px; font-size: 0.85rem }
-  .recap { font-size: 0.95rem }
-  .move { min-height: 68px }
-}
-
-/* Beside the moves, the news needs smaller type in a narrower panel. */
-@container (620px <= width < 920px) {
-  .controls { grid-template-columns: minmax(0, 1fr) 150px 128px; font-size: 0.85rem }
-  .recap { font-size: 0.95rem }
-}
-
-@container (620px <= width < 720px) {
-  .controls { grid-template-columns: minmax(0, 1fr) 140px 104px; gap: 6px; padding: 6px 6px 6px 12px; font-size: 0.8rem }
-  .recap { font-size: 0.85rem }
-  .move { padding-inline: 4px }
-}
-
-@container (width < 620px) {
-  .controls { grid-template: auto minmax(0, 1fr) / repeat(2, minmax(0, 1fr)); align-items: stretch; padding: 10px }
+/* The two moves are side by side, over the news. */
+@variant narrow-game {
+  .controls { grid-template: auto minmax(0, 1fr) / repeat(2, minmax(0, 1fr)); padding: 10px }
   .news { grid-column: 1 / -1; order: 1; align-items: start; justify-content: space-between }
   .move { min-height: 68px }
   .shared { grid-template-rows: minmax(0, 1fr); min-height: 184px }
-  .cover .news { flex-direction: column; align-items: stretch; justify-content: space-between; gap: 8px }
-  .uncover { max-width: 100% }
-}
+  .cover .news { flex-direction: column; align-items: stretch; gap: 8px }
 
-@media (height < 844px) {
-  @container (width < 620px) {
+  @variant capped-news {
     .shared { height: 184px; min-height: 0 }
   }
 }
 
-@media (height < 680px) {
-  .controls { gap: 6px; margin-top: 4px; padding: 8px }
-  h2 { font-size: 1.1rem }
+/* The two moves and the news are in one column. */
+@variant sideways {
+  .controls { grid-template: auto auto minmax(0, 1fr) / minmax(0, 1fr) }
+  .news { order: 1; flex-direction: column; justify-content: start; gap: 8px }
+  .move { min-height: 52px }
+  .shared { grid-template-rows: minmax(0, 1fr) }
+  .cover .news { justify-content: space-between }
+}
+
+@variant shorter {
+  .controls { padding: 8px }
   .uncover { min-height: 44px }
 }
 
-@media (height < 680px) and (width >= 560px) and (orientation: landscape) {
-  .controls { grid-template: auto auto minmax(0, 1fr) / minmax(0, 1fr); align-items: stretch; min-height: 0; margin-top: 0 }
-  .shared { grid-template-rows: minmax(0, 1fr); height: auto }
-  .news, .shared .news { order: 1; flex-direction: column; align-items: stretch; justify-content: start; gap: 8px }
-  .cover .news { justify-content: space-between }
-  .move { min-height: 52px }
-  .uncover { max-width: 100% }
-}
-
-/* In the shortest windows, the moves give up their hints to the news. */
-@media (height < 340px), (height < 640px) and (orientation: portrait), (height < 640px) and (width < 560px) {
-  .move { min-height: 40px; padding-inline: 4px }
+@variant no-hints {
+  .move { min-height: 40px }
   .move strong { font-size: 0.9rem }
   .move small { display: none }
+}
+
+/* The type gets smaller in steps, and a window gets the last step that applies to it. */
+@variant slim {
+  .news { line-height: 1.25 }
+  .recap { font-size: 1rem }
+}
+
+@variant short, tight-moves {
+  .controls { font-size: 0.85rem }
+  .recap { font-size: 0.95rem }
+}
+
+@variant tightest-moves, no-hints {
   .recap { font-size: 0.85rem }
+  .move { padding-inline: 4px }
+}
+
+@variant tightest-moves {
+  .controls { font-size: 0.8rem }
 }
