@@ -1,208 +1,194 @@
 # Whose Bag Smells
 
-A card-passing bluff on a bus, drawn on a canvas. Five passengers hold face-down shopping, and one
-bag is a durian. Its smell drifts along the aisle, always a swap behind, and the conductor is
-following his nose. You play against four rivals, or up to four friends take their places and you
-pass one device round.
+This is a bluffing game that's played in a browser. Five passengers on a bus hold face-down shopping,
+and one bag is a durian, a fruit that's banned for its smell. You try to get off with it, while the
+conductor follows his nose. You play against four rivals, or pass one device round up to five people.
 
-    stet run --watch    # serves it at http://127.0.0.1:8080
+    stet run --watch    # serves the game at http://127.0.0.1:8080
     stet release        # writes the site to site/dist
 
-It's written in Stet, whose pages are experimental. It has only been tried in Chromium.
+It's written in Stet, whose pages are experimental, and it has only been tried in Chromium.
+
+## Win your first ride
+
+1. Open http://127.0.0.1:8080/?day=23. The page says "You board with the durian ($15)."
+2. Press the Swap button under Auntie Mei, and watch the bus drive to the next stop.
+3. Do the same at each of the next five stops.
+
+The page then says "You got off with the durian!", and you lead the day with $19.
 
 ## How to play
 
-A day is five rides of up to six stops, and the biggest haul wins. At each stop, everyone moves at
-once.
+A day is five rides of up to six stops, and the biggest haul wins. At each stop, everyone makes one of
+three moves at once.
 
-- **Swap** with anyone, by their button, a click on them, or the keys 1 to 5. A bag moves only once
-  a stop. Shorter reaches go first, and then those nearer the front.
-- **Open your window** (W) to lose three quarters of the smell at your seat. Your bag can be taken.
+- **Swap** bags with anyone, by their button, a click on them, or the keys 1 to 5.
+- **Open your window** (W) to air your seat, though your bag can then be taken.
 - **Stay put** (S), and nobody can swap with you.
 
-The conductor searches his top suspect at the third and sixth stops. He follows the swaps that he
-sees, and he sees none in a tunnel. He doesn't remember a search. Getting off with the durian wins
-$15 for good. Being caught with it ends the ride and costs all your other shopping, which starts at
-$4. Any other bag adds $1 to $5 to that shopping. After each ride, the chart shows where the durian
-really went.
+The bus then drives to the next stop. "Watch again" (R) repeats a drive, and Skip or Escape ends one
+early, even a repeat. After each ride, the chart shows where the durian really went.
 
-Skip or Escape ends a drive early. For half a second after Skip has gone, a tap or a click where it was
-does nothing, though the keys work.
+## The rules of the game
+
+### On the bus
+
+- **There's exactly one durian,** and one of each other bag. It's confiscated if its seat is searched,
+  and carried off if its holder reaches the last stop and isn't searched there. It leaves in no other
+  way. Once it has left, the ride is over, and no move changes it.
+- **Bags move only by swaps,** and only once a stop. A swap happens only if one side asks for it. It
+  fails only if its target stays put, or if one side has another swap that's shorter, or as short and
+  nearer the front. Nobody who stays put loses their bag.
+- **Smell comes only from seats where the durian has been.** At each stop, it leaks a whiff of 128 at
+  the seat that held it before the swaps. Then 3/8 of each whiff stays, 3/8 moves a seat downwind and
+  the rest fades. An open window leaves a quarter of the smell at its seat, rounded down, and changes no
+  other seat's at that stop. So the seat that leaked reads at least 48, or 12 by an open window.
+- **Each ride has two tunnels,** one in its first three drives and one in its last three.
+- **The conductor goes by the smell and the visible swaps alone.** At each stop, he halves his suspicion
+  of a seat, adds its smell and follows the swaps that he saw, which are none in a tunnel. At the third
+  and sixth stops, he searches his top suspect. He doesn't remember what a search found.
+- **What a passenger knows is true.** They get the real smell, suspicion and search. They always know
+  their own bag, and remember just the others that they could follow.
+
+### The haul
+
+- **Everyone starts with $4 of shopping.** Whoever is caught with the durian loses all their shopping,
+  and whoever gets off with it wins $15 for good. Everyone else adds their bag's price to their
+  shopping, which is $1 to $5. Boarding the next ride changes no haul, and nobody is ever in debt.
+- **The standings list everyone once,** with their own haul and the richest first. Ties share a place.
+
+### What stays hidden
+
+An onlooker, who has no bag, knows the seating, the tunnels, the smell, the open windows, the moves in
+the light and what each search found. A passenger also knows the bags that they've held, and what they
+felt in a tunnel. That's their own move and swap, who reached for their bag, and whether the bag that
+they reached for was held tight. Two rides that agree in all of that *look alike* to that person.
+
+- **Nothing more is given away before a ride's ending.** On two rides that look alike, with the same
+  names, that person knows the same things. The same recap, tip, report of a search, figures, cards,
+  speech and tunes are chosen for them.
+- **Rivals don't cheat.** Given the same random numbers, a rival makes the same move on rides that look
+  alike, whatever the day's number is and whatever the players have chosen. Neither the move nor those
+  numbers depend on who else is a person.
+- **An onlooker's view tells a player nothing that their own doesn't.** Among friends, the tunes tell no
+  more than an onlooker knows, whoever has the screen.
+- **Choosing later is no help.** Until everyone has chosen, the day looks alike to them all whichever
+  move was just made, and the same player is due.
+- **No picture or tune gives away what a search finds** before the bag is turned over.
+
+Nothing is hidden from someone who reads the save, or who plays the same day number elsewhere. The page
+can't tell who pressed "I'm Ana", so a peek at her turn leaves no trace. A mouse pointer stays where the
+last player clicked, which can give their move away.
+
+## The rules of the page
+
+### Playing with friends
+
+- **"Players"** asks for one to five players, their names if there are several, and a day number if you
+  want one. The first player takes the place of "You", and the others those of Auntie Mei, Uncle Raj,
+  Siti and Mr Tan, in that order. A bad name or number is refused with its reason, and nothing changes.
+- **A name** has 1 to 10 characters once it's trimmed, where an accented letter or an emoji is one. It
+  can't be "You", another player's name, or the full or short name of a rival who's still aboard.
+- **Names are compared** without case, and without the characters that Unicode ignores by default, such
+  as a zero-width space. Any run of spaces, of any kind, counts as one, and a name with nothing else is
+  blank. Letters that merely look alike, as in "Işık" and "IŞIK", are allowed. A name is kept as it was
+  typed, apart from its ends, and a saved day opens even if its names would now be refused.
+- **Players choose in turn,** from the front and once a stop, and nobody is skipped. Nothing changes on
+  the bus until the last has chosen. Then each move is played for the seat that chose it, and none is
+  left over.
+- **Each turn is behind a cover,** where no move can be made. Once it's uncovered, the player sees what a
+  lone player in that seat would. Neither a double click nor a held key uncovers a turn, or moves in one
+  that has just been uncovered. A turn is uncovered in one tab only, so a reload or another tab comes up
+  on the cover of whoever is due, with earlier moves kept.
+- **The group sees what an onlooker would** on covers and during the deal, the drive and the search. So
+  it sees a searched bag until the next tunnel, and no other. Endings and results are for everyone, and
+  name the players. Any player's getaway gets the confetti and the fanfare.
+
+### Watching again
+
+- **"Watch again"** plays the latest drive, and its search if it had one. The plates, chart and hauls go
+  back with it, and it has sound unless the game is muted. It's offered at every stop after boarding,
+  even under a cover, and at a ride's ending, but not during a deal, a drive or a search.
+- **It shows what was shown the first time,** except that in a friend's uncovered turn it shows what a
+  lone player in that seat would have seen.
+- **It never changes the day,** the hauls, the best day or the save, and no move can be made while it
+  plays. A finished day stays finished. Afterward the page comes back to the same stop, cover or turn,
+  or shows the ending again, with any fanfare.
+- **It plays only in the tab where it was pressed,** and a reload or another tab's move ends it.
+
+### New days and links
+
+- **A day number** gives the same deals, tunnels and gusts for any number of players. Saves and links
+  name no version of the rules, so old ones have to keep giving the same days.
+- **A link** such as `/?day=10` starts that day for a lone player, while any other new day keeps the
+  players. If a link's day is blank, isn't a whole number or is too large, the day is left as it was, and
+  a notice says so until it's dismissed. Either way, the link leaves the address.
+- **The page asks before it gives up an unfinished day.** "Start a new day" asks even if nobody has
+  moved, but "Players" and a link don't.
+- **Only a day that's played alone can be the best day,** and a linked one counts.
+
+### Saving
 
 The day is saved at every move, and every tab shows the same one. A tab that slept through another's
-moves catches up at its next press, in place of acting on it. A link such as `/?day=10` starts that
-day's deals, and asks first if that would give up the moves of an unfinished day. A linked day that's
-played alone counts as a best day. Saves and links name no version of the rules, so old ones have to
-keep their days.
+moves catches up at its next press, in place of acting on it. A move or a best day that's five seconds
+old survives a crash of the browser, and is back a moment after the page opens. Some things can still be
+lost.
 
-If a link's day is blank, isn't a whole number or is too large to be a day's, the page says that it
-couldn't be read, until that's dismissed. The day is left as it was, and the link leaves the address.
-
-A move or a best day that's five seconds old survives a crash of the browser, and is back a moment
-after the page opens. These can still be lost:
-
-- In a crash, a newer move, or one that's made in that moment, and the last minute's presses of Mute.
-- Anything that the browser won't store, or that it clears, as when a private window is closed. If it
+- A crash can take a newer move, one that's made in that first moment, and the last minute's presses of
+  Mute.
+- The browser may refuse to store anything, or may clear it, as when a private window is closed. If it
   refuses IndexedDB alone, a crash can take a minute of moves.
-- Moves in a tab that still runs a version from before saves outlasted a crash. That version's day is
-  taken over just once, when this one first opens.
+- A day from a version before saves outlasted a crash is taken over just once, when this version first
+  opens. Later moves in a tab that still runs that version are lost.
+
+### Small windows and late taps
 
 In any window that's at least 320 by 550, or at least 568 by 270, the bus, the plates, "Watch again",
 Skip and every move, cover or ending button are in view together. A move's button is at least 32 pixels
 high. The news may need scrolling, in its own box, unless the window is at least 390 by 844 or 844 by 390.
 
-### Watching again
+For half a second after Skip has gone, a tap or a click where it was does nothing, though the keys work.
 
-- **"Watch again"** (R) plays the latest drive again, and its search if it had one. The plates, chart
-  and hauls go back with it, and it has sound unless the game is muted. It's there at every stop after
-  boarding, under a cover too, and at a ride's ending, but not during a deal, a drive or a search.
-- **It shows what was shown the first time.** In a friend's uncovered turn, though, it shows what a lone
-  player in that seat would have seen. Its sound is still the group's, since the whole room can hear it.
-- **No move can be made while it plays.** Skip or Escape ends it early. The page then comes back to the
-  same stop, cover or uncovered turn, or shows the ending as it did the first time, with any fanfare.
-- **It never changes the day,** the hauls, the best day or the save, however often it's watched. A
-  finished day stays finished, so starting another meanwhile doesn't ask first.
-- **It plays only in the tab where it was pressed,** and a reload or another tab's move ends it.
+## What is proved, and what is only tested
 
-### With friends
+`stet prove` proves three things, for every ride.
 
-- **"Players"** asks for one to five players, their names if there are several, and a day number if
-  you want one. It asks before giving up the moves of an unfinished day, and not if nobody has moved.
-  The first player takes the place of "You", and the others those of Auntie Mei, Uncle Raj, Siti and
-  Mr Tan, in that order.
-- **A name** has 1 to 10 characters once it's trimmed, where an accented letter or an emoji is one.
-  Ignoring case, it can't be "You", another player's name, or the full or short name of a rival who's
-  still aboard. A bad name or number is refused with its reason, and nothing changes.
-- **Names are compared** without the characters that Unicode ignores by default, such as a zero-width
-  space, and any run of spaces, of any kind, counts as one. A name that has nothing else is blank.
-  Letters that merely look alike, as in "Işık" and "IŞIK", are allowed. A name is kept as it was typed,
-  apart from its ends, and a saved day opens even if its names would now be refused.
-- **Players choose one at a time,** from the front. Each turn is behind a cover, where no move can be
-  made. Once it's uncovered, the player sees what a lone player in that seat would, and makes one
-  move. The moves take effect together after the last one. Neither a double click nor a held key
-  uncovers a turn, or moves in one that has just been uncovered.
-- **Covers, the deal, the drive and the search** show and play only what an onlooker with no bag
-  would know. That's the smell, the suspicion, open windows, moves in the light, and a searched bag
-  until a tunnel. A drive that's watched again in an uncovered turn shows more, but plays no more. So
-  until a ride ends, nobody learns more than a lone player in their seat could.
-- **Endings and results** are for everyone, and name the players. Any player's getaway gets the
-  confetti and the fanfare.
-- **A day number** gives the same deals, tunnels and gusts for any number of players, and a rival
-  chooses in the same way whoever else is a person.
-- **A reload or another tab** comes up on the cover of whoever is due, with earlier moves kept. A turn
-  is uncovered only in the tab where that was pressed.
-- **A new day keeps the players,** unless it's from a link, which has no names and is played alone. A
-  day with friends never counts as a best day.
+- The listed rules under "The rules of the game" are proved, apart from the four prices of $1 to $5 and
+  the moment at which a searched bag is turned over. The proofs say nothing of a picture or a tune whose
+  code crashes.
+- The rule "Players choose in turn" is proved.
+- It's proved that the code that plays a drive again writes neither the save nor the best day.
 
-## The rules that it keeps
+Everything else is only tested, by `stet test --scripts`. That includes the rivals' habits, and that
+every deal and route comes up. The checks have these limits.
 
-These are proved for every ride, by the claims in site/src/rules unless another file is named. The
-proofs are about the game's rules. That the page hands them the move that you pressed, rebuilds the
-day from the save and shows the right answer is only tested.
-
-- **There's exactly one durian until it's confiscated or carried off,** and none after that. Each of
-  the other four bags is there once too. Bags move only by swaps. The durian is confiscated if its
-  seat is searched, and carried off if its holder reaches the last stop and isn't searched there. It
-  leaves in no other way, and no move changes a ride after that.
-- **Smell comes only from seats where the durian has been.** At each stop it leaks a whiff of 128 at
-  the seat that held it before the swaps. Then 3/8 of each whiff stays, 3/8 moves a seat downwind and
-  the rest fades. An open window leaves a quarter of the smell at its seat, rounded down, and changes
-  no other seat's at that stop. So the seat that leaked always reads at least 48, or 12 by an open
-  window.
-- **The conductor chooses from the smell and the visible swaps alone.** At each stop he halves his
-  suspicion of a seat, adds its smell and follows the swaps that he saw. At the third and sixth stops
-  he searches his top suspect. What's in the bags makes no other difference, even once he has searched
-  one.
-- **Each ride has one tunnel in its first three drives,** and one in its last three.
-- **Nobody who stays put loses their bag,** and no swap happens unless one side asked for it. A swap
-  fails only if its target stays put, or one side has another that's shorter, or as short and nearer
-  the front.
-- **What a passenger knows is true.** They get the real smell, suspicion and search. They always know
-  their own bag, remember just the others that they could follow, and are never wrong about one.
-- **The durian's holder gets the fine or the prize.** When a ride ends, they lose all their shopping if
-  they were searched, and otherwise get $15 for good. Everyone else adds the price of their own bag,
-  though those four prices are only tested. Boarding the next ride changes nobody's haul, and nobody is
-  ever in debt.
-- **The standings list everyone once,** with their own haul and the richest first. Ties share a place.
-- **Players are asked from the front, once a stop, and nobody is skipped.** A move changes nothing on
-  the bus until the last player has chosen. Then each is played for the seat that chose it, and none
-  is left over for the next stop.
-- **Watching again never changes the day.** Only part of this is proved: the code that plays the drive
-  again writes neither the save nor the best day (game.stet). It's only tested that no move is made or
-  lost meanwhile, that the rest of the page saves nothing, and that you come back to the same place.
-
-### What stays hidden
-
-These proofs take any two rides that *look alike* to someone, and show that the game treats that person
-the same in both. So it gives away nothing more.
-
-- To an onlooker, two rides look alike if they have the same seating, tunnels, smell, open windows and
-  moves in the light, and each search found the same bag.
-- To a passenger, they must also agree in the bags that the passenger held, and in what they felt in
-  each tunnel. That's their own move and swap, who reached for their bag, and whether the bag that they
-  reached for was held tight.
-
-For any two such rides, it's proved that:
-
-- **That person knows the same things** (rules/hidden.stet).
-- **Rivals don't cheat.** Given the same random numbers, a rival makes the same move, whatever the day's
-  number is, whoever else is a person and whatever the players have chosen. Those random numbers don't
-  depend on who is playing (rules/day.stet).
-- **The news is the same,** given the same names. That's the recap, the tip and the report of a search
-  (words.stet).
-- **The same figures, cards, speech and tunes are chosen,** until the ending is shown (art/film.stet and
-  art/music.stet). Among friends, the tunes tell no more than an onlooker knows, whoever has the screen.
-
-It's also proved that:
-
-- **The group's view tells a player nothing that their own turn doesn't** (rules/day.stet).
-- **Choosing later is no help.** While someone has still to choose, the day looks alike to everyone
-  whichever move was just made, and the same player is due (rules/day.stet).
-- **No picture or tune gives away what a search finds,** until the bag is turned over. When that happens
-  is only tested.
-
-The proofs stop there, and say nothing of a picture or tune whose code crashes. The page itself can read
-the whole day, so three things are only tested:
-
-- It shows the group an onlooker's view, and a player's view only in their uncovered turn.
-- It holds back what happened on a drive until that has been acted out.
-- Nothing else on it gives a secret away. That's tried on a few days that look alike, alone and with
-  friends, and on one pair that differs in what a search finds.
-
-Nothing is hidden from a player who reads the save, which has the seed and every move, or who knows
-the day's number and plays it elsewhere. Nor can the page tell who pressed "I'm Ana", so a peek behind
-another's cover leaves no trace. A mouse pointer stays where the last player clicked, which can give
-their move away.
-
-### What's only tested
-
-- That every deal and route comes up, and the rivals' habits.
-- That a seed and the same moves keep giving the same day, which saves and links rely on.
-- That the deals, tunnels and gusts are the same for any number of players.
-- Which names and day numbers are refused, and that a day with friends is never a best day.
-- When "Watch again" is offered, what it shows, and that the day goes on as it would have.
-- Saving, links and two tabs, the keys, double clicks, late taps on Skip, and what the page says and
-  draws. Page tests read back the gauges, the hauls, the chart and a few of the canvas's pixels.
-- What's in view. That's measured in a few hundred windows, with names as wide as ten emoji, at the
+- **The proofs are about the rules, and the page can read the whole day.** So only tests show that it
+  hands the rules the move that you pressed, rebuilds the day from the save, shows the right person's
+  view, and holds a drive back until it has been acted out. That nothing else gives a secret away is
+  tried on a few days that look alike, and on one pair that differs in what a search finds.
+- **The tests read back** the words, the gauges, the hauls, the chart, a few of the canvas's pixels and
+  the tunes that are sent to the speaker. Nothing checks how the browser plays those.
+- **What's in view** is measured in a few hundred windows, with names as wide as ten emoji, at the
   browser's usual size of text. The phones are emulated, and their fonts will differ a little.
-- That moves and a best day survive a crash. test/crash.py kills a real Chromium, but nothing cuts the
-  power.
-- That the page's JavaScript does what the source says. Stet 56 miscompiles one kind of comparison
-  (see `evidence` in rules/rivals.stet), so page tests replay twenty days beside the native rules.
-  `stet test --js` runs the other tests as JavaScript, and isn't part of the gate.
-
-Tests check which tune goes with what, and which ones the page sends to its speaker. Nothing checks
-how the browser plays them.
+- **Crashes** are tested by test/crash.py, which kills a real Chromium. Nothing cuts the power.
+- **The page runs as JavaScript,** and Stet 56 miscompiles one kind of comparison (see `evidence` in
+  rules/rivals.stet). So page tests replay twenty days beside the native rules. `stet test --js` runs the
+  other tests as JavaScript, and isn't part of the gate.
 
 ## The code
 
-| In site/src | What's there |
+A "leg" in the code is a "drive" on the page. The paths here are in site/src.
+
+| Where | What's there |
 |-|-|
-| rules/ | The game, with no vars or views. A rival is handed its own sightings, and never the ride. |
-| rules/hidden.stet, rules/proofs/ | Proofs, which never run. |
-| game.stet | The state, which is a seed, the players and a list of moves, and who is being shown how much of it. |
-| art/ | scene.stet and film.stet work out each frame as plain values, and music.stet its tunes. The others paint it. |
+| rules/ | The game and its claims, with no vars or views. hidden.stet has the proofs of secrecy, which words.stet, art/film.stet and art/music.stet carry on to the news, pictures and tunes. |
+| game.stet | The day that's being played, which is a seed, the players and a list of moves. |
+| playback.stet, shown.stet | The timers that act a drive out, and who is shown how much of the day. |
+| saves.stet, links.stet, consent.stet | What the browser keeps, the opening of a link, and the question before a new day. |
+| art/ | scene.stet and film.stet work out each frame as plain values, and music.stet its tunes. The other files paint it. |
 | views/, words.stet | The markup round the canvas, and its sentences. |
+| ../layouts.css | Which layout a window gets, and the names that the other style sheets use for it. |
+| testing/ | The page tests' helpers. |
 
 The page uses Stet's look, icons, dialog, toasts, tooltips and shortcuts. It leaves out extra/data_table,
 since the standings are a ranked list of five names, with nothing to sort, search or select.
